@@ -1,0 +1,19 @@
+# Notes
+
+## Open questions
+- **Should a total be the sum of the exact covers, or of the rounded ones that are printed?** It's
+  the exact sum, rounded once, so three species at 33.3% each total 100.0% and not 99.9%.
+- **Is a point that the tally never mentions empty or skipped?** Either guess could distort every
+  figure, so the tally is refused. That's why a transect has to say how many points it has.
+- **Can one layer be skipped at a point where the others were surveyed?** The spec speaks only of
+  skipped points, so no. Every layer of a transect has the same number of surveyed points.
+
+## Rules that must always hold
+1. A species' cover in a layer is the percentage of the transect's surveyed points where it was
+   noted in that layer. So one species never covers more than 100%.
+2. A layer's total is the sum of its species' covers. It's never capped or rescaled.
+3. Empty points count as surveyed, and skipped points don't.
+4. A second entry for a species in the same layer at the same point is refused, and both lines are
+   named. The same species in another layer, or at another point, is welcome.
+5. Every point is exactly one of vegetated, empty and skipped, and the program never guesses which.
+6. A tally with a mistake in it gives no figures at all.
