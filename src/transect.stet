@@ -1,0 +1,114 @@
+// What was found at each point of one transect, and the rules for adding to that.
+
+pub type PointCount = Int where it >= 1
+
+// A species in a layer. Both are given by their keys, so that each has only one spelling.
+pub data Plant { layer: Text, species: Text }
+
+pub type Status = vegetated | empty | skipped
+
+pub data Point {
+  status: Status,
+  first_line: Int,                  // the line of the tally that first mentioned the point
+  plants: Map<Plant, Int> = Map(),  // each with the line that noted it
+}
+
+// The points are numbered from 1 to `length`, and `points` has those recorded so far.
+pub type Transect { pub readonly length: PointCount, pub readonly points: Map<Int, Point> = Map() }
+  claim every number, _ in @points { 1 <= number <= @length }
+
+  // Nothing grows at an empty or a skipped point, and something does at every other.
+  claim every _, point in @points { (point.status == :vegetated) == (point.plants.size > 0) }
+
+pub type Refusal =
+  | no_such_point
+  | already_marked(status: Status, first_line: Int)
+  | duplicate(first_line: Int)
+
+pub fn Transect.new(length: PointCount) -> Transect {
+  claim result.length == length and result.points.is_empty()
+
+  Transect { length }
+}
+
+// Records that nothing grew at a point, or that nobody looked.
+pub fn Transect.mark(edit self, number: Int, status: Status, line: Int) {
+  proved require status != :vegetated
+  claim succeeds == (1 <= number <= @length and not (old @points).has(number))
+  claim if (old @points).get(number) is some(point) {
+    fails Refusal.already_marked(point.status, point.first_line)
+  }
+
+  claim if succeeds {
+    @points.get(number) is some(point) and point.status == status and point.first_line == line
+  }
+
+  claim if fails { identical(self, old self) }
+  claim every other: Int {
+    other == number or identical(@points.get(other), (old @points).get(other))
+  }
+
+  if not (1 <= number <= @length) { fail Refusal.no_such_point }
+  if @points.get(number) is some(point) {
+    fail Refusal.already_marked(point.status, point.first_line)
+  }
+
+  @points[number] = Point { status, first_line: line }
+}
+
+// The line that noted a plant at a point, if any did.
+spec fn noted_on(transect: Transect, number: Int, plant: Plant) -> Int? {
+  point = try transect.points.get(number)
+  point.plants.get(plant)
+}
+
+spec fn is_marked_bare(transect: Transect, number: Int) -> Bool {
+  transect.points.get(number) is some(point) and point.status != :vegetated
+}
+
+// Records that a plant touched a point.
+pub fn Transect.note(edit self, number: Int, plant: Plant, line: Int) {
+  // A second entry is refused with the line of the first.
+  claim if noted_on(old self, number, plant) is some(first) { fails Refusal.duplicate(first) }
+
+  // No other plant, at this point or elsewhere, gets in the way.
+  claim succeeds
+    == (1 <= number <= @length
+      and not is_marked_bare(old self, number)
+      and noted_on(old self, number, plant) is none)
+
+  // The entry is kept, and no other is lost or made up.
+  claim if succeeds { noted_on(self, number, plant) == line }
+  claim every other: Plant {
+    other == plant or noted_on(self, number, other) == noted_on(old self, number, other)
+  }
+
+  claim every other: Int {
+    other == number or identical(@points.get(other), (old @points).get(other))
+  }
+
+  claim if fails { identical(self, old self) }
+
+  if not (1 <= number <= @length) { fail Refusal.no_such_point }
+  if @points.get(number) is some(known) {
+    if known.status != :vegetated { fail Refusal.already_marked(known.status, known.first_line) }
+    if known.plants.get(plant) is some(first_line) { fail Refusal.duplicate(first_line) }
+  }
+
+  edit point = @points.get_or_insert(number, Point { status: :vegetated, first_line: line })
+  point.plants[plant] = line
+}
+
+// The lowest point that isn't known to be vegetated, empty or skipped.
+pub fn Transect.first_unrecorded(self) -> Int? {
+  claim if result is some(number) { 1 <= number <= @length and not @points.has(number) }
+  claim if result is none {
+    every number in 1..=@length { @points.has(number) }
+  }
+
+  for number in 1..=@length {
+    if not @points.has(number) { return number }
+  }
+
+  none
+}
