@@ -1,0 +1,28 @@
+// The names of species, layers and transects, and when two spellings are the same name.
+import unicode
+
+// Names are compared by `key`, and shown by `text`.
+pub type Name { pub readonly key: Text, pub readonly text: Text }
+
+// Trims the text, and leaves one plain space between its words.
+pub fn tidy(text: Str) -> Text { unicode.words(text).join(" ") }
+
+// Returns none if there's no letter or digit, as in a dash that stands for "nothing here".
+pub fn Name.read(typed: Str) -> Name? {
+  // A difference that nobody can see mustn't let a duplicate through.
+  var visible = ""
+  for c in typed.chars {
+    if not unicode.is_default_ignorable(c) { visible.push_char(c) }
+  }
+
+  if not visible.char_list().any(c => unicode.is_letter(c) or unicode.is_digit(c)) { return none }
+  Name { key: unicode.name_key(tidy(visible)), text: tidy(typed) }
+}
+
+test "case, spacing, invisible marks and how an accent was typed don't make a new name" {
+  typed = each("ISOËTES lacustris", " Isoe\u{308}tes \t\u{a0}lacustris ", "Isoëtes lacus\u{ad}tris")
+  expect Name.read(typed)?.key == "isoëtes lacustris"
+}
+
+expect Name.read("  Poa   annua ")?.text == "Poa annua"
+expect Name.read(each("", " ", "-", "?", "\u{200b}")) is none

@@ -1,0 +1,79 @@
+// Reads one line of a tally. Whether it fits with the other lines is for the survey module to say.
+import ./names { Name }
+import ./transect { PointCount }
+
+pub type Line =
+  | blank  // or a comment
+  | layers(List<Name>)
+  | transect(name: Name, length: PointCount)
+  | plants(point: Int, layer: Name, species: List<Name>)
+  | empty(point: Int)
+  | skipped(point: Int)
+
+pub table Malformed | message: Str {
+  not_utf8          | "the line isn't UTF-8 text"
+  control           | "the line has a control character in it"
+  unknown           | "expected \"layers:\", \"transect\" or a point's number"
+  bad_transect      | "expected \"transect NAME: N points\", where N is at least 1"
+  bad_number        | "a point's number is a whole number, from 1 to the transect's last"
+  bad_point         | "expected \"empty\", \"skipped\" or \"LAYER: SPECIES\" after the point's number"
+  missing_name      | "a name is missing, or has no letter or digit in it"
+  punctuation       | "a name can't have \":\", \";\" or \"#\" in it: put commas between names, and give each layer and comment its own line"
+  reserved          | "\"empty\", \"skipped\" and \"none\" can't be names: leave out a layer where nothing grew, or mark the whole point, as in \"3 empty\""
+}
+
+// These are refused in a list, where a slip such as "Poa; Carex", "Poa # grazed" or "ground: none"
+// would otherwise be counted as a species.
+const stray_punctuation = ascii_set(":;#")
+const reserved_words: List<Text> = ["empty", "skipped", "none"]
+
+pub fn parse(bytes: [u8]) -> Line {
+  typed = bytes.utf8() else fail Malformed.not_utf8
+
+  // Comments are checked too, since an editor may show a lone CR as the start of another line.
+  for c in typed.chars {
+    if c != '\t' and c.is_unsafe_to_print() { fail Malformed.control }
+  }
+
+  line = names.tidy(typed)
+  if line.is_empty() or line.starts_with("#") { return :blank }
+  if line.cut(':') is (label, some(list)) and label.trim().equals_no_case_ascii("layers") {
+    return :layers(parse_list(list))
+  }
+
+  (first_word, rest) = line.cut(' ')
+  if first_word.equals_no_case_ascii("transect") {
+    return parse_transect(rest else "") else fail Malformed.bad_transect
+  }
+
+  if not line[0].is_digit() { fail Malformed.unknown }
+  point = whole_number(first_word) else fail Malformed.bad_number
+  parse_point(point, rest else "")
+}
+
+fn whole_number(digits: Str) -> Int? { Int.of(try digits.parse_digits(10)) }
+
+// Reads "North ridge: 50 points".
+fn parse_transect(text: Str) -> Line? {
+  (name, some(size)) = text.cut_last(':') else return none
+  (digits, some(unit)) = size.trim().cut(' ') else return none
+  if unit.lower_ascii() is not "points" | "point" { return none }
+  :transect(try Name.read(name), try PointCount.of(try whole_number(digits)))
+}
+
+// Reads what follows a point's number.
+fn parse_point(point: Int, text: Str) -> Line {
+  if text.equals_no_case_ascii("empty") { return :empty(point) }
+  if text.equals_no_case_ascii("skipped") { return :skipped(point) }
+  (layer, some(species)) = text.cut(':') else fail Malformed.bad_point
+  :plants(point, parse_name(layer), parse_list(species))
+}
+
+fn parse_list(text: Str) -> List<Name> { text.split(',').map(item => parse_name(item)) }
+
+fn parse_name(text: Str) -> Name {
+  if text.find_in(stray_punctuation) is not none { fail Malformed.punctuation }
+  name = Name.read(text) else fail Malformed.missing_name
+  if reserved_words.has(name.key) { fail Malformed.reserved }
+  name
+}
