@@ -1,0 +1,45 @@
+// Why a tally is refused, and how to say so.
+import ./notation { Malformed }
+import ./transect { Status }
+
+pub data Mistake { line: Int, problem: Problem }
+
+pub type Problem =
+  | malformed(Malformed)
+  | layers_not_first
+  | layers_again(first_line: Int)
+  | repeated_layer(layer: Text)
+  | unknown_layer(layer: Text)
+  | no_transect_yet
+  | repeated_transect(name: Text, first_line: Int)
+  | no_such_point(point: Int, length: Int)
+  | already_marked(point: Int, status: Status, first_line: Int)
+  | duplicate(point: Int, layer: Text, species: Text, first_line: Int)
+  | unrecorded(first_point: Int, others: Int)
+
+pub fn Mistake.message(self) -> Text {
+  reason: Text = match @problem {
+    :malformed(malformed) => malformed.message
+    :layers_not_first => "declare the layers first, as in \"layers: ground, shrub, canopy\""
+    :layers_again(first_line) => "the layers were already declared on line {first_line}"
+    :repeated_layer(layer) => "the layer \"{layer}\" is declared twice"
+    :unknown_layer(layer) => "\"{layer}\" isn't one of the declared layers"
+    :no_transect_yet => "start a transect before its points, as in \"transect North: 50 points\""
+    :repeated_transect(name, first_line) =>
+      "transect \"{name}\" was already started on line {first_line}"
+    :no_such_point(point, length) =>
+      "there's no point {point}: this transect's points run from 1 to {length}"
+    :already_marked(point, status, first_line) =>
+      "point {point} was already recorded as {status.name} on line {first_line}"
+    :duplicate(point, layer, species, first_line) => {
+      place = if first_line == @line { "earlier on" } else { "on" }
+      "duplicate: \"{species}\" in layer \"{layer}\" at point {point} was already noted {place} line {first_line}"
+    }
+    :unrecorded(point, others) => {
+      more = if others == 0 { "" } else { " and {others.with_noun("other")}" }
+      "this transect has no entry for point {point}{more}: give each point its species, \"empty\" or \"skipped\""
+    }
+  }
+
+  "line {@line}: {reason}"
+}

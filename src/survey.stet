@@ -1,0 +1,130 @@
+// Puts the lines of a tally together into a survey, or finds the mistakes in them.
+import ./mistakes { Mistake, Problem }
+import ./names { Name }
+import ./notation { Line }
+import ./transect { Plant, PointCount, Refusal, Status, Transect }
+
+// A transect, with the name and the line number of its heading.
+pub data Section { name: Text, line: Int, transect: Transect }
+
+// A whole tally that has no mistakes. Its Maps give each name's first spelling, by its key.
+pub type Survey {
+  pub readonly layers: Map<Text, Text>,
+  pub readonly species: Map<Text, Text>,
+  pub readonly sections: List<Section>,
+}
+  // No point's status is left to a guess.
+  claim every section in @sections {
+    every number in 1..=section.transect.length { section.transect.points.has(number) }
+  }
+
+pub type Rejected = mistakes(List<Mistake>) | no_transects
+
+// A survey that's being read, a line at a time.
+pub type Draft {
+  line: Int = 0,
+  layers_line: Int? = none,
+  layers: Map<Text, Text> = Map(),
+  species: Map<Text, Text> = Map(),
+  sections: List<Section> = [],
+  heading_lines: Map<Text, Int> = Map(),
+  mistakes: List<Mistake> = [],
+
+  // After a line that can't be read or is out of place, nobody knows which transect the next ones
+  // belong to. So only their notation is checked, or they could be blamed for false duplicates.
+  has_lost_place: Bool = false,
+}
+
+pub fn Draft.new() -> Draft { Draft {} }
+
+pub fn Draft.add_line(edit self, bytes: [u8]) {
+  @line += 1
+  parsed = notation.parse(bytes) catch malformed { return @lose_place(:malformed(malformed)) }
+  if @has_lost_place { return }
+
+  match parsed {
+    :blank => {}
+    :layers(layers) => @declare_layers(layers)
+    _ if @layers_line is none => @lose_place(:layers_not_first)
+    :transect(name, length) => @start_transect(name, length)
+    _ if @sections.is_empty() => @lose_place(:no_transect_yet)
+    :plants(point, layer, species) => @note_plants(point, layer, species)
+    :empty(point) => @mark(point, :empty)
+    :skipped(point) => @mark(point, :skipped)
+  }
+}
+
+pub fn Draft.finish(take self) -> Survey {
+  claim if not (old @mistakes).is_empty() { fails }
+
+  // These come first, since a refused line would often leave its point unrecorded too.
+  if not @mistakes.is_empty() { fail Rejected.mistakes(@mistakes) }
+  if @sections.is_empty() { fail Rejected.no_transects }
+
+  gaps = @sections.filter_map(section => find_gap(section))
+  if not gaps.is_empty() { fail Rejected.mistakes(gaps) }
+  Survey { layers: @layers, species: @species, sections: @sections }
+}
+
+fn find_gap(section: Section) -> Mistake? {
+  first = try section.transect.first_unrecorded()
+  others = section.transect.length - section.transect.points.size - 1
+  Mistake { line: section.line, problem: :unrecorded(first, others) }
+}
+
+fn Draft.refuse(edit self, take problem: Problem) {
+  @mistakes.push(Mistake { line: @line, problem })
+}
+
+fn Draft.lose_place(edit self, take problem: Problem) {
+  @refuse(problem)
+  @has_lost_place = true
+}
+
+fn Draft.declare_layers(edit self, layers: [Name]) {
+  if @layers_line is some(first_line) { return @lose_place(:layers_again(first_line)) }
+  @layers_line = @line
+  for layer in layers {
+    if @layers.put(layer.key, layer.text) is not none { @refuse(:repeated_layer(layer.text)) }
+  }
+}
+
+fn Draft.start_transect(edit self, name: Name, length: PointCount) {
+  first_line = @heading_lines.get_or_insert(name.key, @line)
+  if first_line != @line { @refuse(:repeated_transect(name.text, first_line)) }
+  @sections.push(Section { name: name.text, line: @line, transect: Transect.new(length) })
+}
+
+fn Draft.mark(edit self, point: Int, status: Status) {
+  proved require status != :vegetated
+
+  edit section = @sections.last() else panic("a transect has been started")
+  length = section.transect.length
+  section.transect.mark(point, status, @line) catch refusal {
+    @refuse(match refusal {
+      :no_such_point => :no_such_point(point, length)
+      :already_marked(earlier, first_line) => :already_marked(point, earlier, first_line)
+      :duplicate(_) => panic("only a plant can be a duplicate")
+    })
+  }
+}
+
+fn Draft.note_plants(edit self, point: Int, layer: Name, species: [Name]) {
+  if not @layers.has(layer.key) { return @refuse(:unknown_layer(layer.text)) }
+  for name in species {
+    _ = @species.get_or_insert(name.key, name.text)
+    edit section = @sections.last() else panic("a transect has been started")
+    length = section.transect.length
+    plant = Plant { layer: layer.key, species: name.key }
+    section.transect.note(point, plant, @line) catch refusal {
+      match refusal {
+        :duplicate(first_line) => @refuse(:duplicate(point, layer.text, name.text, first_line))
+
+        // These are about the point, so once is enough for the line.
+        :no_such_point => return @refuse(:no_such_point(point, length))
+        :already_marked(earlier, first_line) =>
+          return @refuse(:already_marked(point, earlier, first_line))
+      }
+    }
+  }
+}

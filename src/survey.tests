@@ -1,0 +1,95 @@
+fn read_lines(lines: [Str]) -> Survey {
+  var draft = Draft.new()
+  for line in lines { draft.add_line(line) }
+  draft.finish()
+}
+
+fn complaints(lines: [Str]) -> List<Text> {
+  _ = read_lines(lines) catch :mistakes(found) { return found.map(mistake => mistake.message()) }
+  []
+}
+
+const layers = "layers: ground, shrub"
+const heading = "transect A: 2 points"
+
+test "a species may recur in another layer, point or transect, and keeps its first spelling" {
+  survey = read_lines([
+    layers,
+    heading,
+    "2 ground: Ivy",
+    "1 GROUND: ivy",
+    "2 shrub: IVY",
+    "transect B: 1 point",
+    "1 ground: ivy",
+  ])
+  expect survey.species == Map.of_pairs([("ivy", "Ivy")])
+  expect survey.sections.map(section => section.name) == ["A", "B"]
+}
+
+test "every duplicate is named with both of its lines" {
+  expect complaints([
+    layers,
+    heading,
+    "1 ground: Poa annua",
+    "",
+    "# later",
+    "2 shrub: Ivy, ivy",
+    "01 Ground: Moss, poa  ANNUA",
+  ])
+    == [
+      `line 6: duplicate: "ivy" in layer "shrub" at point 2 was already noted earlier on line 6`,
+      `line 7: duplicate: "poa ANNUA" in layer "Ground" at point 1 was already noted on line 3`,
+    ]
+}
+
+test "a point has one status, and lies on its transect" {
+  expect complaints([
+    layers,
+    heading,
+    "1 empty",
+    "1 skipped",
+    "1 ground: a, b",
+    "2 shrub: a",
+    "2 empty",
+    "3 ground: a, b",
+    "0 empty",
+  ])
+    == [
+      "line 4: point 1 was already recorded as empty on line 3",
+      "line 5: point 1 was already recorded as empty on line 3",
+      "line 7: point 2 was already recorded as vegetated on line 6",
+      "line 8: there's no point 3: this transect's points run from 1 to 2",
+      "line 9: there's no point 0: this transect's points run from 1 to 2",
+    ]
+}
+
+test "points that were left out are refused, however many there are" {
+  advice = `give each point its species, "empty" or "skipped"`
+  expect complaints([layers, heading, "1 empty", "transect B: 9223372036854775807 points"]) == [
+    "line 2: this transect has no entry for point 2: {advice}",
+    "line 4: this transect has no entry for point 1 and 9,223,372,036,854,775,806 others: {advice}",
+  ]
+}
+
+test "layers and transects are declared once, before they're used" {
+  expect complaints([heading, "1 ground: a"])
+    == [`line 1: declare the layers first, as in "layers: ground, shrub, canopy"`]
+  expect complaints([layers, "1 empty", "2 empty"])
+    == [`line 2: start a transect before its points, as in "transect North: 50 points"`]
+  expect complaints([layers, heading, layers])
+    == ["line 3: the layers were already declared on line 1"]
+  expect complaints(["layers: ground, Ground", heading, "1 canopy: a", "transect a: 1 point"]) == [
+    `line 1: the layer "Ground" is declared twice`,
+    `line 3: "canopy" isn't one of the declared layers`,
+    `line 4: transect "a" was already started on line 2`,
+  ]
+  expect read_lines([each("", layers)]) fails :no_transects
+}
+
+test "a misspelled heading doesn't make duplicates of the next transect's entries" {
+  expect complaints([layers, heading, "1 ground: a", "transcet B: 2 points", "1 ground: a", "2.5"])
+    == [
+      `line 4: expected "layers:", "transect" or a point's number`,
+      "line 6: a point's number is a whole number, from 1 to the transect's last",
+    ]
+}
