@@ -17,3 +17,19 @@
    named. The same species in another layer, or at another point, is welcome.
 5. Every point is exactly one of vegetated, empty and skipped, and the program never guesses which.
 6. A tally with a mistake in it gives no figures at all.
+
+## Other rules
+- A tally is UTF-8, with LF or CR LF line endings. Control characters other than tabs are refused.
+- Two names are the same if they differ only in case, spacing, invisible characters or how an accent
+  was typed. Any other difference, such as a misspelling, makes another species.
+- A species or a layer is shown as it was first spelled in the tally.
+- A name needs a letter or a digit. A species or a layer can't have `,`, `:`, `;` or `#` in it, or be
+  called `empty`, `skipped` or `none`, since those are likelier to be slips than names.
+- Two transects can't share a name, and nor can two layers. A tally needs at least one transect.
+- A point may have several lines for one layer, but can be marked empty or skipped only once.
+- Transects and layers are reported in the tally's order. Species go by cover, highest first, and
+  then by name, ignoring case.
+- Cover has one decimal place, and a tie rounds up. A cover below 0.05% shows as 0.0%, beside its hits.
+- A transect whose points were all skipped is reported as having unknown cover, and not as 0%.
+- After a line that can't be read or is out of place, only the notation of later lines is checked.
+  Unrecorded points are reported once there are no other mistakes.
