@@ -38,6 +38,7 @@ fn explain(rejected: Rejected) {
 fn main() -> u8 {
   // No figures are printed unless the whole tally was read and accepted.
   claim before io.with_stdout(_) { read_survey returned _ }
+  claim never uses Stdout except [io.with_stdout, cli.read, cli.report]  // cli prints the help.
 
   options = cli.read<Options>("tally") catch e { return cli.report(e) }
   accepted = read_survey(options.file) catch e {
