@@ -1,33 +1,32 @@
 // Compares the command with a slow model that's written from the spec and shares none of its code.
-import server/scenarios { run_command }
+import server/scenarios { CommandResult, run_command }
 import ./main
+import ./tallies { Fieldwork, Layer, Line, Species, Style, layer_text, site_text, species_text }
 
-type Layer = ground | shrub
-type Species = ash | ivy | moss
-data Entry { layer: Layer, species: Species, in_capitals: Bool }
-type Visit = skipped | surveyed(Entries)
-type Entries = List<Entry> where it.size <= 6
-type Walk = List<Visit> where 1 <= it.size <= 20
+type Styles = List<Style> where it.size <= 3
 
-fn is_same_plant(a: Entry, b: Entry) -> Bool { a.layer == b.layer and a.species == b.species }
-
-fn entry_line(point: Int, entry: Entry) -> Text {
-  line = "{point} {entry.layer.name}: {entry.species.name}"
-  if entry.in_capitals { line.upper_ascii() } else { line }
+// The lines under the heading at `at`.
+fn body(lines: [Line], at: Int) -> [Line] {
+  rest = lines[at + 1..]
+  rest[..rest.find_where(line => line is :heading(_, _)) else rest.size]
 }
 
-// Returns the lines that record a point. An entry that repeats an earlier one is left out.
-fn visit_lines(point: Int, visit: Visit) -> List<Text> {
-  :surveyed(entries) = visit else return ["{point} skipped"]
-  if entries.is_empty() { return ["{point} empty"] }
-  var lines = List<Text>()
-  for at, entry in entries {
-    if not entries[..at].any(earlier => is_same_plant(earlier, entry)) {
-      lines.push(entry_line(point, entry))
+fn notes(line: Line, point: Int, layer: Layer, species: Species) -> Bool {
+  line is :plants(noted_point, noted_layer, names)
+    and noted_point == point
+    and noted_layer.name == layer
+    and names.any(typed => typed.name == species)
+}
+
+fn first_spelling(lines: [Line], species: Species) -> Text {
+  for line in lines {
+    if line is :plants(_, _, names)
+        and names.first_where(typed => typed.name == species) is some(first) {
+      return species_text(first)
     }
   }
 
-  lines
+  panic("the species was noted")
 }
 
 fn percent(hits: Int, surveyed: Int) -> Text {
@@ -35,70 +34,86 @@ fn percent(hits: Int, surveyed: Int) -> Text {
   "{tenths / 10}.{tenths % 10}%"
 }
 
-// The transect's part of the report, in lower case and with single spaces.
-fn expected_lines(name: Str, walk: Walk) -> List<Text> {
-  skipped = walk.count(visit => visit == :skipped)
-  empty = walk.count(visit => visit is :surveyed([]))
-  surveyed = walk.size - skipped
+// The part of the report for the heading at `at`, with a bar between its columns.
+fn expected_section(lines: [Line], at: Int) -> Text {
+  :heading(site, length) = lines[at] else panic("it's a heading")
+  records = body(lines, at)
+  skipped = records.count(line => line is :mark(_, :skipped))
+  empty = records.count(line => line is :mark(_, :empty))
+  surveyed = length - skipped
   points = if surveyed == 1 { "1 point" } else { "{surveyed} points" }
-  var lines: List<Text> = [
-    "transect {name}: {points} surveyed (including {empty} empty), {skipped} skipped",
-  ]
+  var text =
+    "Transect {site_text(site)}: {points} surveyed (including {empty} empty), {skipped} skipped\n"
   if surveyed == 0 {
-    return lines + ["no point was surveyed, so the cover is unknown."]
+    return text + "No point was surveyed, so the cover is unknown.\n"
   }
 
-  lines.push("layer species hits cover")
-  for layer in Layer.all {
-    var total = 0
+  text.add("Layer|Species|Hits|Cover\n")
+  some(:layers(layers)) = lines.first_where(line => line is :layers(_)) else panic("it's sound")
+  for layer in layers {
+    touched = Species.all.map(species => {
+      var hits = 0
+      for point in 1..=length {
+        if records.any(line => notes(line, point, layer.name, species)) { hits += 1 }
+      }
+
+      hits
+    })
+
     for hits in reverse 1..surveyed + 1 {
       for species in Species.all {
-        touched = walk.count(
-          visit => visit is :surveyed(entries)
-            and entries.any(entry => entry.layer == layer and entry.species == species)
-        )
-        if touched != hits { continue }
-        lines.push("{layer.name} {species.name} {hits} {percent(hits, surveyed)}")
-        total += hits
+        if touched[Int(species)] != hits { continue }
+        name = first_spelling(lines, species)
+        text.add("{layer_text(layer)}|{name}|{hits}|{percent(hits, surveyed)}\n")
       }
     }
 
-    lines.push("{layer.name} (total) {total} {percent(total, surveyed)}")
+    text.add("{layer_text(layer)}|(total)|{touched.sum()}|{percent(touched.sum(), surveyed)}\n")
   }
 
-  lines
+  text
 }
 
-fn transect_lines(name: Str, walk: Walk, is_reversed: Bool) -> List<Text> {
-  var lines = List<Text>()
-  for at, visit in walk { lines.append(visit_lines(at + 1, visit)) }
-  if is_reversed { lines.reverse() }
-  lines.insert(0, "transect {name}: {walk.size} points")
-  lines
+fn expected_report(lines: [Line]) -> Text {
+  var sections = List<Text>()
+  for at, line in lines {
+    if line is :heading(_, _) { sections.push(expected_section(lines, at)) }
+  }
+
+  sections.join("\n")
 }
 
-test "the report matches the model" (first: Walk, second: Walk, is_reversed: Bool) with scenarios {
-  lines = transect_lines("b", first, is_reversed) + transect_lines("a", second, is_reversed)
-  expected = expected_lines("b", first) + [""] + expected_lines("a", second)
+// Puts a bar for the padding between columns, which the examples in main.tests check.
+fn with_bars(report: Str) -> Text {
+  var text: Text = report
+  while text.contains("   ") { text = text.replace("   ", "  ") }
+  text.replace("  ", "|")
+}
+
+fn expect_outcome(input: Str, expected: CommandResult) {
   scenarios.run(main.main, autostart: false, () => {
-    outcome = run_command("", input: "layers: ground, shrub\n" + lines.join("\n"))
-    expect outcome.exit_code == 0 and outcome.stderr == ""
-    expect outcome.stdout.lower_ascii().lines().map(line => line.words().list().join(" "))
-      == expected
-  })
-}
-
-test "repeating any entry is refused, with both lines" (walk: Walk, choice: u16) with scenarios {
-  lines = transect_lines("a", walk, false)
-  entries = lines[1..].filter(line => line.contains(":"))
-  if entries.is_empty() { return }
-  repeated = entries[Int(choice) % entries.size]
-  first_line = (lines.find(repeated) else panic("it's one of them")) + 2
-  scenarios.run(main.main, autostart: false, () => {
-    input = "layers: ground, shrub\n{lines.join("\n")}\n{repeated.lower_ascii()}"
     outcome = run_command("", input: input)
-    expect outcome.exit_code == 1 and outcome.stdout == "" and outcome.stderr.count("\n") == 1
-    expect outcome.stderr.starts_with("tally: line {lines.size + 2}: duplicate: ")
-    expect outcome.stderr.ends_with(" was already noted on line {first_line}\n")
+    expect CommandResult { ..outcome, stdout: with_bars(outcome.stdout) } == expected
   })
+}
+
+test "the report matches the model" (work: Fieldwork, styles: Styles) with scenarios {
+  lines = tallies.sound_tally(work)
+  expect_outcome(tallies.type_out(lines, styles), CommandResult { stdout: expected_report(lines) })
+}
+
+test "repeating any entry is refused, with both lines" (work: Fieldwork, choice: u16)
+    with scenarios {
+  var lines = tallies.sound_tally(work)
+  entries = lines.filter(line => line is :plants(_, _, _))
+  if entries.is_empty() { return }
+  at = lines.find(entries[Int(choice) % entries.size]) else panic("it's one of them")
+  :plants(point, layer, names) = copy lines[at] else panic("it's an entry")
+  again = tallies.Typed { name: names[Int(choice) % names.size].name }
+  end = at + 1 + body(lines, at).size
+  lines.insert(end, :plants(point, layer, [again]))
+
+  entry = "\"{species_text(again)}\" in layer \"{layer_text(layer)}\" at point {point}"
+  stderr = "tally: line {end + 1}: duplicate: {entry} was already noted on line {at + 1}\n"
+  expect_outcome(tallies.type_out(lines, []), CommandResult { exit_code: 1, stderr })
 }

@@ -1,0 +1,158 @@
+// Draws tallies for the model to judge, and types them out. This shares no code with the program.
+import random
+
+// The cases are in the order of their names, ignoring case. An accent makes another species.
+pub table Species | title: Str {
+  ash             | "ash"
+  carex           | "Carex sp. 2"
+  isoetes         | "Isoetes lacustris"
+  isoetes_accent  | "Isoëtes lacustris"
+  moss            | "мох"
+}
+
+pub table Layer | title: Str {
+  ground        | "ground"
+  shrub         | "Low shrub"
+  canopy        | "Canopée"
+}
+
+pub table Site | title: Str {
+  ridge        | "ridge"
+  fen          | "Fen #2, 09:30"
+  peak         | "Névé"
+}
+
+// The ways to type a name that mustn't make it another name.
+pub type Spelling = plain | capitals | split_accents | invisible_marks
+
+pub data Typed<T> { name: T, spelling: Spelling = :plain }
+
+pub fn spell(title: Str, spelling: Spelling) -> Text {
+  match spelling {
+    :plain => title
+    :capitals => title.upper_ascii().replace("ë", "Ë").replace("é", "É").replace("мох", "МОХ")
+    :split_accents => title.replace("ë", "e\u{308}").replace("é", "e\u{301}")
+    :invisible_marks => title.replace("s", "s\u{ad}") + "\u{200b}"
+  }
+}
+
+pub fn species_text(typed: Typed<Species>) -> Text { spell(typed.name.title, typed.spelling) }
+pub fn layer_text(typed: Typed<Layer>) -> Text { spell(typed.name.title, typed.spelling) }
+pub fn site_text(typed: Typed<Site>) -> Text { spell(typed.name.title, typed.spelling) }
+
+// Lines that say nothing, though some look as if they might.
+pub table Aside | text: Str {
+  blank         | ""
+  comment       | "# wet, 12 °C"
+  old_entry     | "#1 ground: ash"
+  old_heading   | "# transect ridge: 2 points"
+}
+
+pub type Mark = empty | skipped
+pub type Layers = List<Typed<Layer>> where 1 <= it.size <= 3
+pub type Names = List<Typed<Species>> where 1 <= it.size <= 4
+
+pub type Line =
+  | aside(Aside)
+  | layers(Layers)
+  | heading(site: Typed<Site>, length: Int)
+  | plants(point: Int, layer: Typed<Layer>, species: Names)
+  | mark(point: Int, Mark)
+
+pub type Spacing = usual | tight | loose
+pub data Style { spacing: Spacing = :usual, shouts_keywords: Bool = false, has_crlf: Bool = false }
+
+fn line_text(line: Line, style: Style) -> Text {
+  text: Text = match line {
+    :aside(aside) => aside.text
+    :layers(layers) =>
+      "{keyword("layers", style)}{colon(style)}{listed(layers.map(layer_text), style)}"
+    :heading(site, length) => "{keyword("transect", style)} {site_text(site)}{colon(style)}{length} {keyword("points", style)}"
+    :plants(point, layer, species) =>
+      "{point} {layer_text(layer)}{colon(style)}{listed(species.map(species_text), style)}"
+    :mark(point, mark) => "{point} {keyword(mark.name, style)}"
+  }
+
+  if style.spacing == :loose { " {text} ".replace(" ", "\t \u{a0}") } else { text }
+}
+
+fn keyword(word: Str, style: Style) -> Text {
+  if style.shouts_keywords { word.upper_ascii() } else { word }
+}
+
+fn colon(style: Style) -> Str {
+  match style.spacing {
+    :usual => ": "
+    :tight => ":"
+    :loose => " : "
+  }
+}
+
+fn listed(names: [Text], style: Style) -> Text {
+  names.join(match style.spacing {
+    :usual => ", "
+    :tight => ","
+    :loose => " , "
+  })
+}
+
+// Types the lines out, with each of the styles in turn.
+pub fn type_out(lines: [Line], styles: [Style]) -> Text {
+  var text = ""
+  for at, line in lines {
+    style = if styles.is_empty() { Style {} } else { styles[at % styles.size] }
+    text.add(line_text(line, style) + if style.has_crlf { "\r\n" } else { "\n" })
+  }
+
+  text
+}
+
+// What a botanist found. Any of these can be written down as a tally that has no mistakes.
+pub data Fieldwork { layers: Layers, walks: Walks, asides: Asides, seed: u8 }
+pub data Walk { spelling: Spelling, visits: Visits }
+pub type Visit = skipped | surveyed(Sightings)
+pub data Sighting { layer: u8, spelling: Spelling, species: Names }
+type Walks = List<Walk> where 1 <= it.size <= 3
+type Visits = List<Visit> where 1 <= it.size <= 20
+type Sightings = List<Sighting> where it.size <= 6
+type Asides = List<Aside> where it.size <= 4
+
+// Each transect's lines are shuffled, and the asides go anywhere.
+pub fn sound_tally(work: Fieldwork) -> List<Line> {
+  var rng = random.new(work.seed), layers = List<Typed<Layer>>()
+  for layer in work.layers {
+    if not layers.any(earlier => earlier.name == layer.name) { layers.push(layer) }
+  }
+
+  var lines: List<Line> = [:layers(layers)]
+  for index, walk in work.walks {
+    var records = List<Line>()
+    for at, visit in walk.visits { records.append(visit_lines(at + 1, visit, layers)) }
+    rng.shuffle(edit records)
+    lines.push(:heading(Typed { name: Site.all[index], spelling: walk.spelling }, walk.visits.size))
+    lines.append(records)
+  }
+
+  for aside in work.asides { lines.insert(rng.below(lines.size + 1), :aside(aside)) }
+  lines
+}
+
+// The lines that record a point. A species that repeats an earlier one in its layer is left out.
+fn visit_lines(point: Int, visit: Visit, layers: [Typed<Layer>]) -> List<Line> {
+  :surveyed(sightings) = visit else return [:mark(point, :skipped)]
+  if sightings.is_empty() { return [:mark(point, :empty)] }
+
+  var lines = List<Line>(), seen = Set<(Layer, Species)>()
+  for sighting in sightings {
+    layer = layers[Int(sighting.layer) % layers.size].name
+    var species = List<Typed<Species>>()
+    for typed in sighting.species {
+      if seen.add((layer, typed.name)) { species.push(typed) }
+    }
+
+    if species.is_empty() { continue }
+    lines.push(:plants(point, Typed { name: layer, spelling: sighting.spelling }, species))
+  }
+
+  lines
+}
