@@ -1,9 +1,13 @@
 // Compares the command with a slow model that's written from the spec and shares none of its code.
+import random
 import server/scenarios { CommandResult, run_command }
 import ./main
-import ./tallies { Fieldwork, Layer, Line, Species, Style, layer_text, site_text, species_text }
+import ./tallies {
+  Fieldwork, Layer, Line, Slip, Species, Style, Typed, layer_text, site_text, species_text,
+}
 
 type Styles = List<Style> where it.size <= 3
+type Slips = List<Slip> where 1 <= it.size <= 4
 
 // The lines under the heading at `at`.
 fn body(lines: [Line], at: Int) -> [Line] {
@@ -83,6 +87,133 @@ fn expected_report(lines: [Line]) -> Text {
   sections.join("\n")
 }
 
+// Something that a transect has accepted: a plant at a point, or a point's mark.
+data Fact { line: Int, point: Int, status: Text, plant: (Layer, Species)? = none }
+
+// The complaints about line `number`, which records a point. What it gets right joins the facts.
+fn record_problems(line: Line, number: Int, length: Int, edit facts: List<Fact>) -> List<Text> {
+  (:plants(point, _, _) | :mark(point, _)) = line else panic("it records a point")
+  if point < 1 or point > length {
+    return ["there's no point {point}: this transect's points run from 1 to {length}"]
+  }
+
+  if facts.first_where(fact => fact.point == point) is some(first)
+      and (line is :mark(_, _) or first.plant is none) {
+    return ["point {point} was already recorded as {first.status} on line {first.line}"]
+  }
+
+  var problems = List<Text>()
+  if line is :mark(_, mark) { facts.push(Fact { line: number, point, status: mark.name }) }
+  if line is :plants(_, layer, names) {
+    for typed in names {
+      plant = (layer.name, typed.name)
+      if facts.first_where(fact => fact.point == point and fact.plant == plant) is some(first) {
+        entry = "\"{species_text(typed)}\" in layer \"{layer_text(layer)}\" at point {point}"
+        place = if first.line == number { "earlier on" } else { "on" }
+        problems.push("duplicate: {entry} was already noted {place} line {first.line}")
+      } else {
+        facts.push(Fact { line: number, point, status: "vegetated", plant })
+      }
+    }
+  }
+
+  problems
+}
+
+// Why a line can't be read, or can't come after the earlier ones.
+fn disorder(earlier: [Line], line: Line) -> Text? {
+  layers_at = earlier.find_where(each_line => each_line is :layers(_))
+  match line {
+    :aside(_) => none
+    :garbled(garble) => garble.message
+    :layers(_) => "the layers were already declared on line {try layers_at + 1}"
+    _ if layers_at is none => `declare the layers first, as in "layers: ground, shrub, canopy"`
+    :heading(_, _) => none
+    _ if earlier.any(each_line => each_line is :heading(_, _)) => none
+    else => `start a transect before its points, as in "transect North: 50 points"`
+  }
+}
+
+fn line_mistakes(lines: [Line]) -> List<Text> {
+  var mistakes = List<Text>(), is_lost = false
+  var declared = List<Layer>(), length = 0, facts = List<Fact>()
+  for at, line in lines {
+    if is_lost and line is not :garbled(_) { continue }
+    var problems = List<Text>()
+    if disorder(lines[..at], line) is some(problem) {
+      problems.push(problem)
+      is_lost = true
+    } else {
+      match line {
+        :aside(_) | :garbled(_) => {}
+        :layers(layers) => for layer in layers {
+          if declared.has(layer.name) {
+            problems.push("the layer \"{layer_text(layer)}\" is declared twice")
+          }
+
+          declared.push(layer.name)
+        }
+        :heading(site, points) => {
+          same = lines[..at].find_where(
+            earlier => earlier is :heading(other, _) and other.name == site.name
+          )
+          if same is some(first) {
+            problems.push("transect \"{site_text(site)}\" was already started on line {first + 1}")
+          }
+
+          length = points
+          facts.clear()
+        }
+        :plants(_, layer, _) if not declared.has(layer.name) =>
+          problems.push("\"{layer_text(layer)}\" isn't one of the declared layers")
+        :plants(_, _, _) | :mark(_, _) =>
+          problems = record_problems(line, at + 1, length, edit facts)
+      }
+    }
+
+    for problem in problems { mistakes.push("line {at + 1}: {problem}") }
+  }
+
+  mistakes
+}
+
+// A complaint for each transect that leaves out any of its points.
+fn gap_mistakes(lines: [Line]) -> List<Text> {
+  var mistakes = List<Text>()
+  for at, line in lines {
+    :heading(_, length) = line else continue
+    var missing = List.filled_by(length, index => index + 1)
+    for record in body(lines, at) {
+      if record is :plants(point, _, _) | :mark(point, _) {
+        missing.retain(other => other != point)
+      }
+    }
+
+    first = missing.first() else continue
+    more: Text = match missing.size {
+      1 => ""
+      2 => " and 1 other"
+      else => " and {missing.size - 1} others"
+    }
+
+    advice = `give each point its species, "empty" or "skipped"`
+    mistakes.push("line {at + 1}: this transect has no entry for point {first}{more}: {advice}")
+  }
+
+  mistakes
+}
+
+fn expected_outcome(lines: [Line]) -> CommandResult {
+  var mistakes = line_mistakes(lines)
+  if mistakes.is_empty() { mistakes = gap_mistakes(lines) }
+  if mistakes.is_empty() and not lines.any(line => line is :heading(_, _)) {
+    mistakes = ["the input has no transects"]
+  }
+
+  if mistakes.is_empty() { return CommandResult { stdout: expected_report(lines) } }
+  CommandResult { exit_code: 1, stderr: mistakes.map(mistake => "tally: {mistake}\n").join("") }
+}
+
 // Puts a bar for the padding between columns, which the examples in main.tests check.
 fn with_bars(report: Str) -> Text {
   var text: Text = report
@@ -109,11 +240,51 @@ test "repeating any entry is refused, with both lines" (work: Fieldwork, choice:
   if entries.is_empty() { return }
   at = lines.find(entries[Int(choice) % entries.size]) else panic("it's one of them")
   :plants(point, layer, names) = copy lines[at] else panic("it's an entry")
-  again = tallies.Typed { name: names[Int(choice) % names.size].name }
+  again = Typed { name: names[Int(choice) % names.size].name }
   end = at + 1 + body(lines, at).size
   lines.insert(end, :plants(point, layer, [again]))
 
   entry = "\"{species_text(again)}\" in layer \"{layer_text(layer)}\" at point {point}"
   stderr = "tally: line {end + 1}: duplicate: {entry} was already noted on line {at + 1}\n"
   expect_outcome(tallies.type_out(lines, []), CommandResult { exit_code: 1, stderr })
+}
+
+test "slips anywhere get the model's messages" (work: Fieldwork, slips: Slips, styles: Styles)
+    with scenarios {
+  var lines = tallies.sound_tally(work), rng = random.new(u64(work.seed) + 256)
+  for slip in slips { tallies.make_slip(edit lines, slip, edit rng) }
+  expect_outcome(tallies.type_out(lines, styles), expected_outcome(lines))
+}
+
+// Few points and names, so that these lines clash in every way that they can.
+fn small_world() -> List<Line> {
+  ground = Typed { name: Layer.ground }
+  ash = Typed { name: Species.ash }
+  moss = Typed { name: Species.moss }
+  [
+    :layers([ground]),
+    :garbled(:misspelled_heading),
+    :heading(Typed { name: :ridge, spelling: :capitals }, 1),
+    :heading(Typed { name: :fen }, 1),
+    :mark(0, :empty),
+    :mark(1, :empty),
+    :mark(1, :skipped),
+    :mark(2, :skipped),
+    :plants(1, ground, [ash]),
+    :plants(1, ground, [moss, ash, moss]),
+    :plants(1, Typed { name: :shrub }, [ash]),
+    :plants(1, Typed { name: :canopy }, [ash]),
+    :plants(2, ground, [ash, moss]),
+    :plants(3, ground, [ash, moss]),
+  ]
+}
+
+test "every three lines under a heading get the model's outcome" with scenarios {
+  world = small_world()
+  start: List<Line> = [
+    :layers([Typed { name: :ground }, Typed { name: :shrub }]),
+    :heading(Typed { name: :ridge }, 2),
+  ]
+  lines = start + [each(world), each(world), each(world)]
+  expect_outcome(tallies.type_out(lines, []), expected_outcome(lines))
 }

@@ -48,12 +48,21 @@ pub table Aside | text: Str {
   old_heading   | "# transect ridge: 2 points"
 }
 
+// Lines that can't be read, and the message for each.
+pub table Garble     | text: Str              | message: Str {
+  misspelled_heading | "transcet B: 2 points" | `expected "layers:", "transect" or a point's number`
+  fraction           | "1.5 empty"            | "a point's number is a whole number, from 1 to the transect's last"
+  trailing_comma     | "1 ground: ash,"       | "a name is missing, or has no letter or digit in it"
+  lone_return        | "# a\r1 empty"         | "the line has a control character in it"
+}
+
 pub type Mark = empty | skipped
 pub type Layers = List<Typed<Layer>> where 1 <= it.size <= 3
 pub type Names = List<Typed<Species>> where 1 <= it.size <= 4
 
 pub type Line =
   | aside(Aside)
+  | garbled(Garble)
   | layers(Layers)
   | heading(site: Typed<Site>, length: Int)
   | plants(point: Int, layer: Typed<Layer>, species: Names)
@@ -65,6 +74,7 @@ pub data Style { spacing: Spacing = :usual, shouts_keywords: Bool = false, has_c
 fn line_text(line: Line, style: Style) -> Text {
   text: Text = match line {
     :aside(aside) => aside.text
+    :garbled(garble) => garble.text
     :layers(layers) =>
       "{keyword("layers", style)}{colon(style)}{listed(layers.map(layer_text), style)}"
     :heading(site, length) => "{keyword("transect", style)} {site_text(site)}{colon(style)}{length} {keyword("points", style)}"
@@ -155,4 +165,54 @@ fn visit_lines(point: Int, visit: Visit, layers: [Typed<Layer>]) -> List<Line> {
   }
 
   lines
+}
+
+// What can go wrong as a tally is typed. Most of these make a mistake, but some may be harmless.
+pub type Slip =
+  | repeat_line
+  | leave_out_line
+  | move_line
+  | garble_line(Garble)
+  | change_number(Number)
+  | mark_again(Mark)
+  | note_again(Typed<Layer>, Names)
+  | add_heading(Typed<Site>)
+  | change_layers(Layers)
+
+type Number = Int where 0 <= it <= 21
+
+// Makes the slip at a random place.
+pub fn make_slip(edit lines: List<Line>, slip: Slip, edit rng: random.Rng) {
+  if lines.is_empty() { return }
+  at = rng.below(lines.size)
+  elsewhere = rng.below(lines.size + 1)
+  point = match lines[at] {
+    :plants(number, _, _) | :mark(number, _) => number
+    else => 1
+  }
+
+  match slip {
+    :repeat_line => lines.insert(elsewhere, lines[at])
+    :leave_out_line => _ = lines.remove(at)
+    :move_line => {
+      moved = lines.remove(at)
+      lines.insert(min(elsewhere, lines.size), moved)
+    }
+    :garble_line(garble) => lines[at] = :garbled(garble)
+    :change_number(number) => lines[at] = renumbered(lines[at], number)
+    :mark_again(mark) => lines.insert(max(at, elsewhere), :mark(point, mark))
+    :note_again(layer, names) => lines.insert(max(at, elsewhere), :plants(point, layer, names))
+    :add_heading(site) => lines.insert(elsewhere, :heading(site, 1))
+    :change_layers(layers) =>
+      lines[lines.find_where(line => line is :layers(_)) else at] = :layers(layers)
+  }
+}
+
+fn renumbered(line: Line, number: Number) -> Line {
+  match line {
+    :heading(site, _) => :heading(site, max(number, 1))
+    :plants(_, layer, names) => :plants(number, layer, names)
+    :mark(_, mark) => :mark(number, mark)
+    else => line
+  }
 }
