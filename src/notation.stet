@@ -20,12 +20,17 @@ pub table Malformed | message: Str {
   missing_name      | "a name is missing, or has no letter or digit in it"
   punctuation       | "a name can't have \":\", \";\" or \"#\" in it: put commas between names, and give each layer and comment its own line"
   reserved          | "\"empty\", \"skipped\" and \"none\" can't be names: leave out a layer where nothing grew, or mark the whole point, as in \"3 empty\""
+  total_label       | "\"(total)\" can't be a name: leave out totals, since the report works them out"
 }
 
 // These are refused in a list, where a slip such as "Poa; Carex", "Poa # grazed" or "ground: none"
 // would otherwise be counted as a species.
 const stray_punctuation = ascii_set(":;#")
 const reserved_words: List<Text> = ["empty", "skipped", "none"]
+
+// What the report calls a layer's total. A species of this name would look like a second, wrong
+// one.
+pub const total_label = "(total)"
 
 pub fn parse(bytes: [u8]) -> Line {
   typed = bytes.utf8() else fail Malformed.not_utf8
@@ -75,5 +80,6 @@ fn parse_name(text: Str) -> Name {
   if text.find_in(stray_punctuation) is not none { fail Malformed.punctuation }
   name = Name.read(text) else fail Malformed.missing_name
   if reserved_words.has(name.key) { fail Malformed.reserved }
+  if name.key == total_label { fail Malformed.total_label }
   name
 }

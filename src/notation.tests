@@ -28,3 +28,10 @@ test "a slip isn't taken for a species" {
   expect parse("1 ground: {each("empty", "Skipped", "Poa, none")}") fails :reserved
   expect parse("layers: ground, empty") fails :reserved
 }
+
+test "no name can pass for the report's total" {
+  total = each("(total)", " (TOTAL)", "(to\u{ad}tal)")
+  expect parse("1 ground: Poa, {total}") fails :total_label
+  expect parse("layers: {total}") fails :total_label
+  expect parse("1 ground: total") == :plants(1, name("ground"), [name("total")])
+}

@@ -1,6 +1,7 @@
 // Lays out the figures for people to read.
 import unicode
 import ./cover
+import ./notation { total_label }
 import ./survey { Section, Survey }
 
 pub fn render(survey: Survey) -> Text {
@@ -23,7 +24,7 @@ fn cover_table(survey: Survey, section: Section) -> Text {
       rows.push([layer, survey.species[row.species], row.hits.with_commas(), "{row.cover}%"])
     }
 
-    rows.push([layer, "(total)", found.total_hits.with_commas(), "{found.total}%"])
+    rows.push([layer, total_label, found.total_hits.with_commas(), "{found.total}%"])
   }
 
   unicode.format_table(rows, [:left, :left, :right, :right])
