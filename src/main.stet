@@ -23,12 +23,20 @@ data Options {
 Options is cli.Cli { file as "FILE" }
 
 fn read_survey(file: cli.FileOrDash?) -> Survey {
+  claim if succeeds {
+    last Draft.finish returned accepted and identical(result, accepted)
+  }
+
   var draft = Draft.new()
   io.reader_or_stdin(file?.path()).each_line(line => draft.add_line(line))
   draft.finish()
 }
 
 fn explain(rejected: Rejected) {
+  claim if rejected is :mistakes(mistakes) {
+    every mistake in mistakes { io.print_error("tally: {mistake.message()}") called }
+  }
+
   match rejected {
     :mistakes(mistakes) => for mistake in mistakes { io.print_error("tally: {mistake.message()}") }
     :no_transects => io.print_error("tally: the input has no transects")
@@ -39,6 +47,9 @@ fn main() -> u8 {
   // No figures are printed unless the whole tally was read and accepted.
   claim before io.with_stdout(_) { read_survey returned _ }
   claim never uses Stdout except [io.with_stdout, cli.read, cli.report]  // cli prints the help.
+
+  // A tally that's refused is explained, and the exit code says so.
+  claim after read_survey(_) failed Rejected(rejected) { explain(rejected) called and result == 1 }
 
   options = cli.read<Options>("tally") catch e { return cli.report(e) }
   accepted = read_survey(options.file) catch e {

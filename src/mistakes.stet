@@ -18,6 +18,12 @@ pub type Problem =
   | unrecorded(first_point: Int, others: Int)
 
 pub fn Mistake.message(self) -> Text {
+  // Every message gives its own line, and one about a second entry gives the first's too.
+  claim result.starts_with("line {@line}: ")
+  claim if @problem is :duplicate(_, _, _, first_line) | :already_marked(_, _, first_line) {
+    result.ends_with(" line {first_line}")
+  }
+
   reason: Text = match @problem {
     :malformed(malformed) => malformed.message
     :layers_not_first => "declare the layers first, as in \"layers: ground, shrub, canopy\""

@@ -34,10 +34,20 @@ pub type Draft {
   // belong to. So only their notation is checked, or they could be blamed for false duplicates.
   has_lost_place: Bool = false,
 }
+  // A mistake is never dropped or rewritten.
+  claim every method { (old @mistakes).is_prefix_of(@mistakes) }
+
+  // Lines are only passed over once the tally is sure to be refused.
+  claim if @has_lost_place { not @mistakes.is_empty() }
 
 pub fn Draft.new() -> Draft { Draft {} }
 
 pub fn Draft.add_line(edit self, bytes: [u8]) {
+  claim @line == old @line + 1
+  claim if notation.parse(bytes) fails malformed {
+    @mistakes == old @mistakes + [Mistake { line: @line, problem: :malformed(malformed) }]
+  }
+
   @line += 1
   parsed = notation.parse(bytes) catch malformed { return @lose_place(:malformed(malformed)) }
   if @has_lost_place { return }
@@ -55,7 +65,17 @@ pub fn Draft.add_line(edit self, bytes: [u8]) {
 }
 
 pub fn Draft.finish(take self) -> Survey {
-  claim if not (old @mistakes).is_empty() { fails }
+  spec found = old @mistakes
+  claim if not found.is_empty() { fails Rejected.mistakes(found) }
+
+  // Nothing else stands in a complete tally's way, and what was recorded is handed on as it is.
+  claim succeeds
+    == ((old @mistakes).is_empty()
+      and not (old @sections).is_empty()
+      and every section in old @sections { is_complete(section.transect) })
+  claim if succeeds {
+    identical((result.layers, result.species, result.sections), old (@layers, @species, @sections))
+  }
 
   // These come first, since a refused line would often leave its point unrecorded too.
   if not @mistakes.is_empty() { fail Rejected.mistakes(@mistakes) }
@@ -64,6 +84,10 @@ pub fn Draft.finish(take self) -> Survey {
   gaps = @sections.filter_map(section => find_gap(section))
   if not gaps.is_empty() { fail Rejected.mistakes(gaps) }
   Survey { layers: @layers, species: @species, sections: @sections }
+}
+
+spec fn is_complete(transect: Transect) -> Bool {
+  every number in 1..=transect.length { transect.points.has(number) }
 }
 
 fn find_gap(section: Section) -> Mistake? {
