@@ -2,11 +2,13 @@
 import ./names { Name }
 import ./transect { PointCount }
 
+pub type Names = List<Name> where it.size >= 1
+
 pub type Line =
   | blank  // or a comment
-  | layers(List<Name>)
+  | layers(Names)
   | transect(name: Name, length: PointCount)
-  | plants(point: Int, layer: Name, species: List<Name>)
+  | plants(point: Int, layer: Name, species: Names)
   | empty(point: Int)
   | skipped(point: Int)
 
@@ -74,7 +76,7 @@ fn parse_point(point: Int, text: Str) -> Line {
   :plants(point, parse_name(layer), parse_list(species))
 }
 
-fn parse_list(text: Str) -> List<Name> { text.split(',').map(item => parse_name(item)) }
+fn parse_list(text: Str) -> Names { text.split(',').map(item => parse_name(item)) }
 
 fn parse_name(text: Str) -> Name {
   if text.find_in(stray_punctuation) is not none { fail Malformed.punctuation }

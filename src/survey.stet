@@ -1,8 +1,10 @@
 // Puts the lines of a tally together into a survey, or finds the mistakes in them.
+part line_rules
+
 import ./mistakes { Mistake, Problem }
 import ./names { Name }
-import ./notation { Line }
-import ./transect { Plant, PointCount, Refusal, Status, Transect }
+import ./notation { Line, Names }
+import ./transect { Plant, PointCount, Refusal, Status, Transect, is_marked_bare, noted_on }
 
 // A transect, with the name and the line number of its heading.
 pub data Section { name: Text, line: Int, transect: Transect }
@@ -40,12 +42,21 @@ pub type Draft {
   // Lines are only passed over once the tally is sure to be refused.
   claim if @has_lost_place { not @mistakes.is_empty() }
 
+  // The layers come before any transect, and each heading before the lines that are still to come.
+  claim @layers.is_empty() or @layers_line is not none
+  claim @sections.is_empty() or @layers_line is not none
+  claim every _, first_line in @heading_lines { first_line <= @line }
+
 pub fn Draft.new() -> Draft { Draft {} }
 
 pub fn Draft.add_line(edit self, bytes: [u8]) {
   claim @line == old @line + 1
   claim if notation.parse(bytes) fails malformed {
     @mistakes == old @mistakes + [Mistake { line: @line, problem: :malformed(malformed) }]
+  }
+
+  claim if notation.parse(bytes) returns parsed and not old @has_lost_place {
+    is_judged(old self, self, parsed)
   }
 
   @line += 1
@@ -105,15 +116,29 @@ fn Draft.lose_place(edit self, take problem: Problem) {
   @has_lost_place = true
 }
 
-fn Draft.declare_layers(edit self, layers: [Name]) {
+fn Draft.declare_layers(edit self, layers: Names) {
+  claim is_judged(old self, self, :layers(layers))
+
   if @layers_line is some(first_line) { return @lose_place(:layers_again(first_line)) }
   @layers_line = @line
-  for layer in layers {
+  for at, layer in layers {
+    invariant (old @mistakes).is_prefix_of(@mistakes)
+    invariant every key: Text {
+      @layers.has(key) == layers[..at].any(name => name.key == key)
+    }
+
+    invariant (@mistakes.size == (old @mistakes).size)
+      == layers[..at].all_distinct(name => name.key)
+
     if @layers.put(layer.key, layer.text) is not none { @refuse(:repeated_layer(layer.text)) }
   }
 }
 
 fn Draft.start_transect(edit self, name: Name, length: PointCount) {
+  proved require @layers_line is not none
+  proved require every _, first_line in @heading_lines { first_line < @line }
+  claim is_judged(old self, self, :transect(name, length))
+
   first_line = @heading_lines.get_or_insert(name.key, @line)
   if first_line != @line { @refuse(:repeated_transect(name.text, first_line)) }
   @sections.push(Section { name: name.text, line: @line, transect: Transect.new(length) })
@@ -121,6 +146,7 @@ fn Draft.start_transect(edit self, name: Name, length: PointCount) {
 
 fn Draft.mark(edit self, point: Int, status: Status) {
   proved require status != :vegetated
+  claim is_judged(old self, self, if status == :empty { :empty(point) } else { :skipped(point) })
 
   edit section = @sections.last() else panic("a transect has been started")
   length = section.transect.length
@@ -133,9 +159,37 @@ fn Draft.mark(edit self, point: Int, status: Status) {
   }
 }
 
-fn Draft.note_plants(edit self, point: Int, layer: Name, species: [Name]) {
+fn Draft.note_plants(edit self, point: Int, layer: Name, species: Names) {
+  proved require not @sections.is_empty()
+  claim is_judged(old self, self, :plants(point, layer, species))
+
+  spec current = @sections.size - 1
+  spec before = @sections[current].transect
   if not @layers.has(layer.key) { return @refuse(:unknown_layer(layer.text)) }
-  for name in species {
+  for at, name in species {
+    invariant (old @mistakes).is_prefix_of(@mistakes)
+    invariant @sections.size == (old @sections).size
+    invariant at == 0 or takes_plants(before, point)
+    invariant @sections[current].transect.length == before.length
+    invariant if at == 0 {
+      identical(@sections[current].transect, before) and @mistakes == old @mistakes
+    }
+
+    invariant at == 0 or takes_plants(@sections[current].transect, point)
+    invariant every plant: Plant {
+      noted_on(@sections[current].transect, point, plant)
+        == (noted_on(before, point, plant)
+          else if lists(layer, species[..at], plant) { @line } else { none })
+    }
+
+    invariant (@mistakes.size == (old @mistakes).size)
+      == every done in 0..at { not is_repeat(before, point, layer, species, done) }
+    invariant every done in 0..at {
+      if is_repeat(before, point, layer, species, done) {
+        has_mistake(self, duplicate(before, point, layer, species[done], @line))
+      }
+    }
+
     _ = @species.get_or_insert(name.key, name.text)
     edit section = @sections.last() else panic("a transect has been started")
     length = section.transect.length

@@ -39,6 +39,7 @@ pub fn Transect.mark(edit self, number: Int, status: Status, line: Int) {
     fails Refusal.already_marked(point.status, point.first_line)
   }
 
+  claim if not (1 <= number <= @length) { fails Refusal.no_such_point }
   claim if succeeds {
     @points.get(number) is some(point) and point.status == status and point.first_line == line
   }
@@ -57,12 +58,12 @@ pub fn Transect.mark(edit self, number: Int, status: Status, line: Int) {
 }
 
 // The line that noted a plant at a point, if any did.
-spec fn noted_on(transect: Transect, number: Int, plant: Plant) -> Int? {
+pub spec fn noted_on(transect: Transect, number: Int, plant: Plant) -> Int? {
   point = try transect.points.get(number)
   point.plants.get(plant)
 }
 
-spec fn is_marked_bare(transect: Transect, number: Int) -> Bool {
+pub spec fn is_marked_bare(transect: Transect, number: Int) -> Bool {
   transect.points.get(number) is some(point) and point.status != :vegetated
 }
 
@@ -70,6 +71,13 @@ spec fn is_marked_bare(transect: Transect, number: Int) -> Bool {
 pub fn Transect.note(edit self, number: Int, plant: Plant, line: Int) {
   // A second entry is refused with the line of the first.
   claim if noted_on(old self, number, plant) is some(first) { fails Refusal.duplicate(first) }
+
+  // So is a plant where nothing grew or nobody looked, with the line that said so.
+  claim if (old @points).get(number) is some(point) and point.status != :vegetated {
+    fails Refusal.already_marked(point.status, point.first_line)
+  }
+
+  claim if not (1 <= number <= @length) { fails Refusal.no_such_point }
 
   // No other plant, at this point or elsewhere, gets in the way.
   claim succeeds
