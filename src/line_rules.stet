@@ -1,10 +1,14 @@
 // What one line has to do to a draft. These are the terms of the claims on `Draft.add_line`.
 part of survey
 
-// A line gets a mistake just when it doesn't fit, and each of a transect's refusals is kept.
-spec fn is_judged(before: Draft, after: Draft, line: Line) -> Bool {
+// A line that fits is recorded. Any other gets a mistake, and each of a transect's refusals is
+// kept.
+spec fn is_handled(before: Draft, after: Draft, line: Line) -> Bool {
   (after.mistakes.size == before.mistakes.size) == fits(before, line)
     and keeps_refusals(before, after, line)
+    and if fits(before, line) {
+      records_entries(before, after, line) and records_names(before, after, line)
+    }
 }
 
 // Whether a line can come next.
@@ -70,5 +74,100 @@ spec fn keeps_point_refusal(transect: Transect, after: Draft, point: Int) -> Boo
     has_mistake(after, :already_marked(point, earlier.status, earlier.first_line))
   } else {
     1 <= point <= transect.length or has_mistake(after, :no_such_point(point, transect.length))
+  }
+}
+
+// One thing that a line can say about a point.
+spec type Entry = plant(point: Int, Plant) | empty(point: Int) | skipped(point: Int)
+
+spec fn says(line: Line, entry: Entry) -> Bool {
+  match entry {
+    :plant(number, plant) =>
+      line is :plants(point, layer, species) and point == number and lists(layer, species, plant)
+    :empty(number) => line is :empty(point) and point == number
+    :skipped(number) => line is :skipped(point) and point == number
+  }
+}
+
+// The line that a transect has an entry from, if it has that entry.
+spec fn entered_on(transect: Transect, entry: Entry) -> Int? {
+  match entry {
+    :plant(number, plant) => noted_on(transect, number, plant)
+    :empty(number) => marked_on(transect, number, :empty)
+    :skipped(number) => marked_on(transect, number, :skipped)
+  }
+}
+
+spec fn marked_on(transect: Transect, number: Int, status: Status) -> Int? {
+  point = try transect.points.get(number)
+  if point.status == status { point.first_line } else { none }
+}
+
+// A heading starts a transect with nothing in it. Each entry of another line goes to the latest
+// transect, and no entry is lost or made up.
+spec fn records_entries(before: Draft, after: Draft, line: Line) -> Bool {
+  current = before.sections.size - 1
+  match line {
+    :blank | :layers(_) => identical(after.sections, before.sections)
+    :transect(name, length) => after.sections.size == before.sections.size + 1
+      and before.sections.is_prefix_of(after.sections)
+      and is_headed(after.sections[current + 1], name, length, after.line)
+      and after.sections[current + 1].transect.points.is_empty()
+    :plants(_, _, _) | :empty(_) | :skipped(_) => only_current_changes(
+      before.sections, after.sections,
+    )
+      and every entry: Entry {
+        entered_on(after.sections[current].transect, entry)
+          == if says(line, entry) {
+            after.line
+          } else {
+            entered_on(before.sections[current].transect, entry)
+          }
+      }
+  }
+}
+
+spec fn is_headed(section: Section, name: Name, length: Int, line: Int) -> Bool {
+  section.name == name.text and section.transect.length == length and section.line == line
+}
+
+// Nothing differs but the points of the latest transect.
+spec fn only_current_changes(before: [Section], after: [Section]) -> Bool {
+  current = before.size - 1
+  current >= 0
+    and after.size == before.size
+    and (every earlier in 0..current { identical(after[earlier], before[earlier]) })
+    and after[current].name == before[current].name
+    and after[current].line == before[current].line
+    and after[current].transect.length == before[current].transect.length
+}
+
+// Only the line's own names are added, and a species keeps its first spelling.
+spec fn records_names(before: Draft, after: Draft, line: Line) -> Bool {
+  (if line is :layers(layers) {
+    after.layers_line == after.line and has_layers(after, layers)
+  } else {
+    after.layers_line == before.layers_line and identical(after.layers, before.layers)
+  })
+    and (if line is :plants(_, _, species) {
+      adds_spellings(before.species, after.species, species)
+    } else {
+      identical(after.species, before.species)
+    })
+    and every key: Text {
+      after.heading_lines.has(key)
+        == (before.heading_lines.has(key) or (line is :transect(name, _) and name.key == key))
+    }
+}
+
+spec fn has_layers(draft: Draft, layers: [Name]) -> Bool {
+  draft.layers.size == layers.size and every at, layer in layers {
+    draft.layers.key_at(at) == layer.key and draft.layers.value_at(at) == layer.text
+  }
+}
+
+spec fn adds_spellings(before: Map<Text, Text>, after: Map<Text, Text>, names: [Name]) -> Bool {
+  every key: Text {
+    after.get(key) == (before.get(key) else names.first_where(name => name.key == key)?.text)
   }
 }

@@ -56,7 +56,7 @@ pub fn Draft.add_line(edit self, bytes: [u8]) {
   }
 
   claim if notation.parse(bytes) returns parsed and not old @has_lost_place {
-    is_judged(old self, self, parsed)
+    is_handled(old self, self, parsed)
   }
 
   @line += 1
@@ -117,7 +117,7 @@ fn Draft.lose_place(edit self, take problem: Problem) {
 }
 
 fn Draft.declare_layers(edit self, layers: Names) {
-  claim is_judged(old self, self, :layers(layers))
+  claim is_handled(old self, self, :layers(layers))
 
   if @layers_line is some(first_line) { return @lose_place(:layers_again(first_line)) }
   @layers_line = @line
@@ -129,6 +129,7 @@ fn Draft.declare_layers(edit self, layers: Names) {
 
     invariant (@mistakes.size == (old @mistakes).size)
       == layers[..at].all_distinct(name => name.key)
+    invariant if layers[..at].all_distinct(name => name.key) { has_layers(self, layers[..at]) }
 
     if @layers.put(layer.key, layer.text) is not none { @refuse(:repeated_layer(layer.text)) }
   }
@@ -137,7 +138,7 @@ fn Draft.declare_layers(edit self, layers: Names) {
 fn Draft.start_transect(edit self, name: Name, length: PointCount) {
   proved require @layers_line is not none
   proved require every _, first_line in @heading_lines { first_line < @line }
-  claim is_judged(old self, self, :transect(name, length))
+  claim is_handled(old self, self, :transect(name, length))
 
   first_line = @heading_lines.get_or_insert(name.key, @line)
   if first_line != @line { @refuse(:repeated_transect(name.text, first_line)) }
@@ -146,7 +147,7 @@ fn Draft.start_transect(edit self, name: Name, length: PointCount) {
 
 fn Draft.mark(edit self, point: Int, status: Status) {
   proved require status != :vegetated
-  claim is_judged(old self, self, if status == :empty { :empty(point) } else { :skipped(point) })
+  claim is_handled(old self, self, if status == :empty { :empty(point) } else { :skipped(point) })
 
   edit section = @sections.last() else panic("a transect has been started")
   length = section.transect.length
@@ -161,7 +162,7 @@ fn Draft.mark(edit self, point: Int, status: Status) {
 
 fn Draft.note_plants(edit self, point: Int, layer: Name, species: Names) {
   proved require not @sections.is_empty()
-  claim is_judged(old self, self, :plants(point, layer, species))
+  claim is_handled(old self, self, :plants(point, layer, species))
 
   spec current = @sections.size - 1
   spec before = @sections[current].transect
@@ -170,17 +171,24 @@ fn Draft.note_plants(edit self, point: Int, layer: Name, species: Names) {
     invariant (old @mistakes).is_prefix_of(@mistakes)
     invariant @sections.size == (old @sections).size
     invariant at == 0 or takes_plants(before, point)
-    invariant @sections[current].transect.length == before.length
     invariant if at == 0 {
       identical(@sections[current].transect, before) and @mistakes == old @mistakes
     }
 
     invariant at == 0 or takes_plants(@sections[current].transect, point)
+    invariant only_current_changes(old @sections, @sections)
+    invariant every other: Int {
+      other == point
+        or identical(@sections[current].transect.points.get(other), before.points.get(other))
+    }
+
     invariant every plant: Plant {
       noted_on(@sections[current].transect, point, plant)
         == (noted_on(before, point, plant)
           else if lists(layer, species[..at], plant) { @line } else { none })
     }
+
+    invariant adds_spellings(old @species, @species, species[..at])
 
     invariant (@mistakes.size == (old @mistakes).size)
       == every done in 0..at { not is_repeat(before, point, layer, species, done) }
