@@ -1,6 +1,16 @@
 // What one line has to do to a draft. These are the terms of the claims on `Draft.add_line`.
 part of survey
 
+spec fn reads_line(before: Draft, after: Draft, bytes: [u8]) -> Bool {
+  (if notation.parse(bytes) fails malformed {
+    after.mistakes
+      == before.mistakes + [Mistake { line: after.line, problem: :malformed(malformed) }]
+  })
+    and if notation.parse(bytes) returns line and not before.has_lost_place {
+      is_handled(before, after, line)
+    }
+}
+
 // A line that fits is recorded. Any other gets a mistake, and each of a transect's refusals is
 // kept.
 spec fn is_handled(before: Draft, after: Draft, line: Line) -> Bool {

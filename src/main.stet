@@ -4,7 +4,7 @@
 import cli
 import io
 import ./report
-import ./survey { Draft, Rejected, Survey }
+import ./survey { Reader, Rejected, Survey }
 
 // Prints each species' cover, by transect and layer, from a tally such as this:
 //
@@ -24,12 +24,12 @@ Options is cli.Cli { file as "FILE" }
 
 fn read_survey(file: cli.FileOrDash?) -> Survey {
   claim if succeeds {
-    last Draft.finish returned accepted and identical(result, accepted)
+    last Reader.finish returned accepted and identical(result, accepted)
   }
 
-  var draft = Draft.new()
-  io.reader_or_stdin(file?.path()).each_line(line => draft.add_line(line))
-  draft.finish()
+  var reader = Reader.new()
+  io.reader_or_stdin(file?.path()).each_line(line => reader.add_line(line))
+  reader.finish()
 }
 
 fn explain(rejected: Rejected) {

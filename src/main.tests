@@ -80,9 +80,9 @@ test "damaged input doesn't hang or crash the program" (position: u16, new_byte:
   index = Int(position) % input.size
   if new_byte is some(byte) { input[index] = byte } else { input.truncate(index) }
   _ = tasks.isolated(limits: tasks.Limits { cpu: :total(1s), memory: 1 << 28 }, () => {
-    var draft = Draft.new()
-    for line in input.split('\n') { draft.add_line(line) }
-    accepted = draft.finish() catch _ { return 0 }
+    var reader = Reader.new()
+    for line in input.split('\n') { reader.add_line(line) }
+    accepted = reader.finish() catch _ { return 0 }
     report.render(accepted).size
   })
 }

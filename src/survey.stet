@@ -1,5 +1,5 @@
 // Puts the lines of a tally together into a survey, or finds the mistakes in them.
-part line_rules
+part line_rules, reader
 
 import ./mistakes { Mistake, Problem }
 import ./names { Name }
@@ -22,8 +22,8 @@ pub type Survey {
 
 pub type Rejected = mistakes(List<Mistake>) | no_transects
 
-// A survey that's being read, a line at a time.
-pub type Draft {
+// What the lines so far have recorded, and their mistakes.
+type Draft {
   line: Int = 0,
   layers_line: Int? = none,
   layers: Map<Text, Text> = Map(),
@@ -47,17 +47,11 @@ pub type Draft {
   claim @sections.is_empty() or @layers_line is not none
   claim every _, first_line in @heading_lines { first_line <= @line }
 
-pub fn Draft.new() -> Draft { Draft {} }
+fn Draft.new() -> Draft { Draft {} }
 
-pub fn Draft.add_line(edit self, bytes: [u8]) {
+fn Draft.add_line(edit self, bytes: [u8]) {
   claim @line == old @line + 1
-  claim if notation.parse(bytes) fails malformed {
-    @mistakes == old @mistakes + [Mistake { line: @line, problem: :malformed(malformed) }]
-  }
-
-  claim if notation.parse(bytes) returns parsed and not old @has_lost_place {
-    is_handled(old self, self, parsed)
-  }
+  claim reads_line(old self, self, bytes)
 
   @line += 1
   parsed = notation.parse(bytes) catch malformed { return @lose_place(:malformed(malformed)) }
@@ -75,18 +69,13 @@ pub fn Draft.add_line(edit self, bytes: [u8]) {
   }
 }
 
-pub fn Draft.finish(take self) -> Survey {
+fn Draft.finish(take self) -> Survey {
   spec found = old @mistakes
   claim if not found.is_empty() { fails Rejected.mistakes(found) }
 
   // Nothing else stands in a complete tally's way, and what was recorded is handed on as it is.
-  claim succeeds
-    == ((old @mistakes).is_empty()
-      and not (old @sections).is_empty()
-      and every section in old @sections { is_complete(section.transect) })
-  claim if succeeds {
-    identical((result.layers, result.species, result.sections), old (@layers, @species, @sections))
-  }
+  claim succeeds == is_finished(old self)
+  claim if succeeds { has_contents(result, old self) }
 
   // These come first, since a refused line would often leave its point unrecorded too.
   if not @mistakes.is_empty() { fail Rejected.mistakes(@mistakes) }
@@ -95,6 +84,18 @@ pub fn Draft.finish(take self) -> Survey {
   gaps = @sections.filter_map(section => find_gap(section))
   if not gaps.is_empty() { fail Rejected.mistakes(gaps) }
   Survey { layers: @layers, species: @species, sections: @sections }
+}
+
+spec fn is_finished(draft: Draft) -> Bool {
+  draft.mistakes.is_empty()
+    and not draft.sections.is_empty()
+    and every section in draft.sections { is_complete(section.transect) }
+}
+
+spec fn has_contents(survey: Survey, draft: Draft) -> Bool {
+  identical(survey.layers, draft.layers)
+    and identical(survey.species, draft.species)
+    and identical(survey.sections, draft.sections)
 }
 
 spec fn is_complete(transect: Transect) -> Bool {

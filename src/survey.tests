@@ -1,7 +1,7 @@
 fn read_lines(lines: [Str]) -> Survey {
-  var draft = Draft.new()
-  for line in lines { draft.add_line(line) }
-  draft.finish()
+  var reader = Reader.new()
+  for line in lines { reader.add_line(line) }
+  reader.finish()
 }
 
 fn complaints(lines: [Str]) -> List<Text> {

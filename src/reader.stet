@@ -1,0 +1,186 @@
+// Reads a whole tally, and proves that an accepted one's survey is just what its lines say.
+part of survey
+
+// A tally that's being read, a line at a time. Only proofs keep the lines, so they take no memory.
+// They aren't in the draft, since its helpers run while it's partway through a line.
+pub type Reader { draft: Draft, pub readonly lines: ProofOnly<List<Line>> }
+  claim @lines.size == @draft.line
+  claim if @draft.mistakes.is_empty() { is_transcript(@draft.sections, @lines) }
+  claim if @draft.mistakes.is_empty() {
+    every line in @lines { lists_each_once(line) }
+  }
+
+pub fn Reader.new() -> Reader {
+  claim result.lines.is_empty()
+
+  Reader { draft: Draft.new(), lines: proof_only([]) }
+}
+
+pub fn Reader.add_line(edit self, bytes: [u8]) {
+  claim @lines == old @lines + [read_or_blank(bytes)]
+  claim (old @draft.mistakes).is_prefix_of(@draft.mistakes)
+  claim reads_line(old @draft, @draft, bytes)
+
+  spec before = @draft
+  @draft.add_line(bytes)
+  proof if @draft.mistakes.is_empty() {
+    transcript_grows(before, @draft, @lines, read_or_blank(bytes))
+  }
+
+  @lines = proof_only(@lines + [read_or_blank(bytes)])
+}
+
+pub fn Reader.finish(take self) -> Survey {
+  spec found = old @draft.mistakes
+  claim if not found.is_empty() { fails Rejected.mistakes(found) }
+  claim succeeds == is_finished(old @draft)
+
+  spec lines = old @lines
+  claim if succeeds {
+    is_transcript(result.sections, lines) and has_contents(result, old @draft)
+  }
+
+  // No figure ever rests on an observation that was written twice, or that another contradicts.
+  claim if succeeds {
+    every line in lines { lists_each_once(line) }
+  }
+
+  claim if succeeds {
+    every later in 0..lines.size {
+      every earlier in 0..later {
+        if section_of(lines, earlier) == section_of(lines, later) {
+          not clash(lines[earlier], lines[later])
+        }
+      }
+    }
+  }
+
+  @draft.finish()
+}
+
+spec fn read_or_blank(bytes: [u8]) -> Line {
+  if notation.parse(bytes) returns line { line } else { :blank }
+}
+
+spec fn lists_each_once(line: Line) -> Bool {
+  if line is :plants(_, _, species) { species.all_distinct(name => name.key) }
+}
+
+spec fn point_of(line: Line) -> Int? {
+  if line is :plants(point, _, _) | :empty(point) | :skipped(point) { point } else { none }
+}
+
+// Two lines about one point can only stand together if both list plants, and different ones.
+spec fn clash(a: Line, b: Line) -> Bool {
+  if point_of(a) is none or point_of(a) != point_of(b) { return false }
+  :plants(_, a_layer, a_species) = a else return true
+  :plants(_, b_layer, b_species) = b else return true
+  a_layer.key == b_layer.key and any name in a_species {
+    any other in b_species { name.key == other.key }
+  }
+}
+
+// The position of the transect that `lines[at]` belongs to, or -1 above the first heading.
+spec fn section_of(lines: [Line], at: Int) -> Int {
+  lines[..=at].count(line => line is :transect(_, _)) - 1
+}
+
+// Whether the sections are just what the lines say.
+spec fn is_transcript(sections: [Section], lines: [Line]) -> Bool {
+  has_headings(sections, lines)
+    and has_every_entry(sections, lines)
+    and has_no_other_entry(sections, lines)
+}
+
+spec fn has_headings(sections: [Section], lines: [Line]) -> Bool {
+  sections.size == lines.count(line => line is :transect(_, _)) and every at, line in lines {
+    if line is :transect(name, length) {
+      sections.get(section_of(lines, at)) is some(section)
+        and is_headed(section, name, length, at + 1)
+    }
+  }
+}
+
+spec fn has_every_entry(sections: [Section], lines: [Line]) -> Bool {
+  every at, line in lines {
+    every entry: Entry {
+      if says(line, entry) {
+        sections.get(section_of(lines, at)) is some(section)
+          and entered_on(section.transect, entry) == at + 1
+      }
+    }
+  }
+}
+
+spec fn has_no_other_entry(sections: [Section], lines: [Line]) -> Bool {
+  every index, section in sections {
+    every entry: Entry {
+      if entered_on(section.transect, entry) is some(number) {
+        1 <= number <= lines.size
+          and says(lines[number - 1], entry)
+          and section_of(lines, number - 1) == index
+      }
+    }
+  }
+}
+
+proof fn transcript_grows(before: Draft, after: Draft, lines: [Line], line: Line) {
+  require is_transcript(before.sections, lines), after.line == lines.size + 1
+  require fits(before, line), records_entries(before, after, line)
+  claim is_transcript(after.sections, lines + [line])
+
+  spec longer = lines + [line]
+  prove every at in 0..lines.size { section_of(longer, at) == section_of(lines, at) }
+  prove section_of(longer, lines.size) == after.sections.size - 1
+  prove every entry: Entry {
+    if says(line, entry) {
+      entered_on(before.sections[before.sections.size - 1].transect, entry) is none
+    }
+  }
+
+  prove every index, section in before.sections {
+    every entry: Entry {
+      if entered_on(section.transect, entry) is some(number) {
+        entered_on(after.sections[index].transect, entry) == number
+      }
+    }
+  }
+
+  prove has_headings(after.sections, longer)
+  prove has_every_entry(after.sections, longer)
+  prove has_no_other_entry(after.sections, longer)
+}
+
+proof fn no_clash(sections: [Section], lines: [Line], earlier: Int, later: Int) {
+  about has_every_entry(sections, lines), section_of(lines, earlier), section_of(lines, later)
+
+  require has_every_entry(sections, lines), 0 <= earlier < later < lines.size
+  require section_of(lines, earlier) == section_of(lines, later)
+
+  claim not clash(lines[earlier], lines[later])
+
+  spec a = lines[earlier]
+  spec b = lines[later]
+  if point_of(a) is not none and point_of(b) is not none {
+    prove says(a, first_entry(a)) and says(b, first_entry(b))
+  }
+
+  if a is :plants(point, layer, species) {
+    prove every name in species {
+      says(a, :plant(point, Plant { layer: layer.key, species: name.key }))
+    }
+
+    prove every name in species {
+      not says(b, :plant(point, Plant { layer: layer.key, species: name.key }))
+    }
+  }
+}
+
+spec fn first_entry(line: Line) -> Entry {
+  match line {
+    :plants(point, layer, species) =>
+      :plant(point, Plant { layer: layer.key, species: species[0].key })
+    :skipped(point) => :skipped(point)
+    else => :empty(point_of(line) else 0)
+  }
+}
