@@ -1,5 +1,5 @@
 // The arithmetic: how much of a transect each species covers in a layer.
-import ./transect { Plant, Status, Transect }
+import ./transect { Plant, Status, Transect, complete_size, is_complete }
 
 pub type Percent = Decimal(1)
 
@@ -9,10 +9,16 @@ pub data SpeciesCover { species: Text, hits: Int, cover: Percent }
 pub data LayerCover { species: List<SpeciesCover>, total_hits: Int, total: Percent }
 
 pub fn count_points(transect: Transect, status: Status) -> Int {
+  claim result == points_that_are(transect, status)
+
   transect.points.values().count(point => point.status == status)
 }
 
-spec fn points_surveyed(transect: Transect) -> Int {
+pub spec fn points_that_are(transect: Transect, status: Status) -> Int {
+  transect.points.values().count(point => point.status == status)
+}
+
+pub spec fn points_surveyed(transect: Transect) -> Int {
   transect.points.values().count(point => point.status != :skipped)
 }
 
@@ -27,6 +33,16 @@ spec fn is_share(percent: Percent, hits: Int, surveyed: Int) -> Bool {
 
 pub fn count_surveyed(transect: Transect) -> Int {
   claim result == points_surveyed(transect)
+
+  // An empty point is always among those surveyed, and a skipped one never is.
+  claim result
+    == points_that_are(transect, :empty)
+      + transect.points.values().count(point => point.plants.size > 0)
+  claim if is_complete(transect) {
+    result + points_that_are(transect, :skipped) == transect.length
+  } by {
+    complete_size(transect)
+  }
 
   count_points(transect, :vegetated) + count_points(transect, :empty)
 }

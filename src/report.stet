@@ -9,6 +9,8 @@ pub fn render(survey: Survey) -> Text {
 }
 
 fn heading(section: Section) -> Text {
+  claim result == expected_heading(section)
+
   surveyed = cover.count_surveyed(section.transect).with_noun("point")
   empty = cover.count_points(section.transect, :empty).with_commas()
   skipped = cover.count_points(section.transect, :skipped).with_commas()
@@ -28,4 +30,20 @@ fn cover_table(survey: Survey, section: Section) -> Text {
   }
 
   unicode.format_table(rows, [:left, :left, :right, :right])
+}
+
+spec fn expected_heading(section: Section) -> [u8] {
+  surveyed = cover.points_surveyed(section.transect)
+  empty = cover.points_that_are(section.transect, :empty)
+  skipped = cover.points_that_are(section.transect, :skipped)
+  "Transect "
+    + section.name
+    + ": "
+    + decimal_with_commas(surveyed)
+    + (if surveyed == 1 { " point" } else { " points" })
+    + " surveyed (including "
+    + decimal_with_commas(empty)
+    + " empty), "
+    + decimal_with_commas(skipped)
+    + " skipped"
 }

@@ -4,7 +4,9 @@ part line_rules, reader
 import ./mistakes { Mistake, Problem }
 import ./names { Name }
 import ./notation { Line, Names }
-import ./transect { Plant, PointCount, Refusal, Status, Transect, is_marked_bare, noted_on }
+import ./transect {
+  Plant, PointCount, Refusal, Status, Transect, is_complete, is_marked_bare, noted_on,
+}
 
 // A transect, with the name and the line number of its heading.
 pub data Section { name: Text, line: Int, transect: Transect }
@@ -73,6 +75,11 @@ fn Draft.finish(take self) -> Survey {
   spec found = old @mistakes
   claim if not found.is_empty() { fails Rejected.mistakes(found) }
 
+  claim if found.is_empty() and (old @sections).any(section => not is_complete(section.transect)) {
+    fails Rejected.mistakes(gaps)
+      and gaps == (old @sections).filter_map(section => find_gap(section))
+  }
+
   // Nothing else stands in a complete tally's way, and what was recorded is handed on as it is.
   claim succeeds == is_finished(old self)
   claim if succeeds { has_contents(result, old self) }
@@ -98,11 +105,15 @@ spec fn has_contents(survey: Survey, draft: Draft) -> Bool {
     and identical(survey.sections, draft.sections)
 }
 
-spec fn is_complete(transect: Transect) -> Bool {
-  every number in 1..=transect.length { transect.points.has(number) }
-}
-
 fn find_gap(section: Section) -> Mistake? {
+  claim (result is none) == is_complete(section.transect)
+  claim if result is some(gap) {
+    gap.line == section.line
+      and gap.problem is :unrecorded(first, others)
+      and first == section.transect.first_unrecorded()
+      and section.transect.points.size + 1 + others == section.transect.length
+  }
+
   first = try section.transect.first_unrecorded()
   others = section.transect.length - section.transect.points.size - 1
   Mistake { line: section.line, problem: :unrecorded(first, others) }

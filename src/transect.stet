@@ -107,9 +107,36 @@ pub fn Transect.note(edit self, number: Int, plant: Plant, line: Int) {
   point.plants[plant] = line
 }
 
+pub spec fn is_complete(transect: Transect) -> Bool {
+  every number in 1..=transect.length { transect.points.has(number) }
+}
+
+pub proof fn complete_size(transect: Transect) {
+  claim is_complete(transect) == (transect.points.size == transect.length)
+
+  pigeonhole_in_range(transect.points.keys(), number => number, 1, transect.length + 1)
+  if is_complete(transect) { counts_up_to(transect, transect.length) }
+}
+
+proof fn counts_up_to(transect: Transect, last: Int) {
+  require is_complete(transect), 0 <= last <= transect.length
+  claim transect.points.keys().count(number => number <= last) >= last
+  decreases last
+
+  if last > 0 {
+    counts_up_to(transect, last - 1)
+    prove transect.points.has(last)
+    prove transect.points.keys().has(last)
+  }
+}
+
 // The lowest point that isn't known to be vegetated, empty or skipped.
 pub fn Transect.first_unrecorded(self) -> Int? {
   claim if result is some(number) { 1 <= number <= @length and not @points.has(number) }
+  claim if result is some(number) {
+    every lower in 1..number { @points.has(lower) }
+  }
+
   claim if result is none {
     every number in 1..=@length { @points.has(number) }
   }
