@@ -27,6 +27,13 @@ fn read_survey(file: cli.FileOrDash?) -> Survey {
     last Reader.finish returned accepted and identical(result, accepted)
   }
 
+  claim after Reader.finish(_) failed rejected {
+    fails Rejected(passed_on) and passed_on == rejected
+  }
+
+  // Input that breaks off isn't taken for a whole tally.
+  claim before Reader.finish(_) { io.Reader.each_line returned _ }
+
   var reader = Reader.new()
   io.reader_or_stdin(file?.path()).each_line(line => reader.add_line(line))
   reader.finish()
@@ -43,13 +50,35 @@ fn explain(rejected: Rejected) {
   }
 }
 
+fn print_report(accepted: Survey) {
+  claim if succeeds { io.printed() == report.render(accepted).bytes }
+
+  io.with_stdout(add => add(report.render(accepted)))
+}
+
 fn main() -> u8 {
   // No figures are printed unless the whole tally was read and accepted.
   claim before io.with_stdout(_) { read_survey returned _ }
   claim never uses Stdout except [io.with_stdout, cli.read, cli.report]  // cli prints the help.
 
+  // The tally is read unless the arguments are wrong or ask for help.
+  claim cli.read failed _ or read_survey called
+  claim after read_survey(_) failed io.Error(_) { result == 2 }
+
   // A tally that's refused is explained, and the exit code says so.
   claim after read_survey(_) failed Rejected(rejected) { explain(rejected) called and result == 1 }
+
+  // An accepted tally's report is printed once, and the exit code is 0 only if all of it was.
+  claim before print_report(shown) {
+    last read_survey returned accepted and identical(shown, accepted)
+  }
+
+  claim after read_survey(_) returned _ {
+    result == if print_report returned _ { 0 } else { 3 }
+  }
+
+  claim after read_survey(_) returned _ { print_report.calls.size == 1 }
+  claim never uses io.with_stdout except [print_report]
 
   options = cli.read<Options>("tally") catch e { return cli.report(e) }
   accepted = read_survey(options.file) catch e {
@@ -62,9 +91,7 @@ fn main() -> u8 {
     }
   }
 
-  io.with_stdout(add => add(report.render(accepted))) catch e {
-    return io.report(3, "tally: the report is incomplete: {e}")
-  }
+  print_report(accepted) catch e { return io.report(3, "tally: the report is incomplete: {e}") }
 
   0
 }

@@ -1,11 +1,21 @@
 // Lays out the figures for people to read.
 import unicode
-import ./cover
+import ./cover { LayerCover, Percent }
 import ./notation { total_label }
 import ./survey { Section, Survey }
+import ./transect { Transect }
 
 pub fn render(survey: Survey) -> Text {
-  survey.sections.map(section => "{heading(section)}\n{cover_table(survey, section)}").join("\n")
+  // Each transect is reported once, in the tally's order, with its own heading and its own table.
+  claim result == survey.sections.map(section => section_text(survey, section)).join("\n")
+
+  survey.sections.map(section => section_text(survey, section)).join("\n")
+}
+
+fn section_text(survey: Survey, section: Section) -> Text {
+  claim result == expected_heading(section) + "\n" + cover_table(survey, section.transect)
+
+  "{heading(section)}\n{cover_table(survey, section.transect)}"
 }
 
 fn heading(section: Section) -> Text {
@@ -15,21 +25,6 @@ fn heading(section: Section) -> Text {
   empty = cover.count_points(section.transect, :empty).with_commas()
   skipped = cover.count_points(section.transect, :skipped).with_commas()
   "Transect {section.name}: {surveyed} surveyed (including {empty} empty), {skipped} skipped"
-}
-
-fn cover_table(survey: Survey, section: Section) -> Text {
-  var rows: List<List<Text>> = [["Layer", "Species", "Hits", "Cover"]]
-  for key, layer in survey.layers {
-    found = cover.of_layer(section.transect, key)
-      else return "No point was surveyed, so the cover is unknown.\n"
-    for row in found.species {
-      rows.push([layer, survey.species[row.species], row.hits.with_commas(), "{row.cover}%"])
-    }
-
-    rows.push([layer, total_label, found.total_hits.with_commas(), "{found.total}%"])
-  }
-
-  unicode.format_table(rows, [:left, :left, :right, :right])
 }
 
 spec fn expected_heading(section: Section) -> [u8] {
@@ -46,4 +41,64 @@ spec fn expected_heading(section: Section) -> [u8] {
     + " empty), "
     + decimal_with_commas(skipped)
     + " skipped"
+}
+
+const alignments: List<unicode.Align> = [:left, :left, :right, :right]
+
+fn cover_table(survey: Survey, transect: Transect) -> Text {
+  claim if cover.points_surveyed(transect) == 0 {
+    result == "No point was surveyed, so the cover is unknown.\n"
+  } else {
+    result == unicode.format_table(table_rows(survey, transect), alignments)
+  }
+
+  if cover.count_surveyed(transect) == 0 {
+    return "No point was surveyed, so the cover is unknown.\n"
+  }
+
+  unicode.format_table(table_rows(survey, transect), alignments)
+}
+
+fn table_rows(survey: Survey, transect: Transect) -> List<List<Text>> {
+  claim result.size >= 1 and result[0] == ["Layer", "Species", "Hits", "Cover"]
+  claim result[1..] == survey.layers.keys().flat_map(layer => layer_rows(survey, transect, layer))
+
+  var rows: List<List<Text>> = [["Layer", "Species", "Hits", "Cover"]]
+  rows.append(survey.layers.keys().flat_map(layer => layer_rows(survey, transect, layer)))
+  rows
+}
+
+// A row for each species in a layer, and then one for the total.
+fn layer_rows(survey: Survey, transect: Transect, layer: Str) -> List<List<Text>> {
+  claim cover.of_layer(transect, layer) is some(found)
+    and result.size == found.species.size + 1
+    and (every at, row in found.species {
+      shows(result[at], survey.layers[layer], survey.species[row.species], row.hits, row.cover)
+    })
+    and shows(
+      result[found.species.size],
+      survey.layers[layer],
+      "(total)",
+      found.total_hits,
+      found.total,
+    )
+
+  found = cover.of_layer(transect, layer) else panic("a point was surveyed")
+  name = survey.layers[layer]
+  var rows: List<List<Text>> = found.species.map(row => [
+    name,
+    survey.species[row.species],
+    row.hits.with_commas(),
+    "{row.cover}%",
+  ])
+  rows.push([name, total_label, found.total_hits.with_commas(), "{found.total}%"])
+  rows
+}
+
+spec fn shows(cells: [Text], layer: Str, species: Str, hits: Int, cover: Percent) -> Bool {
+  cells.size == 4
+    and cells[0] == layer
+    and cells[1] == species
+    and cells[2] == decimal_with_commas(hits)
+    and cells[3] == fixed_point_text(cover.units, 1) + "%"
 }
