@@ -22,13 +22,17 @@ pub spec fn points_surveyed(transect: Transect) -> Int {
   transect.points.values().count(point => point.status != :skipped)
 }
 
-spec fn points_with(transect: Transect, layer: Str, species: Str) -> Int {
+pub spec fn points_with(transect: Transect, layer: Str, species: Str) -> Int {
   transect.points.values().count(point => point.plants.has(Plant { layer, species }))
 }
 
 // Whether `percent` is `hits` out of `surveyed`, to the nearest tenth, with a tie going up.
 spec fn is_share(percent: Percent, hits: Int, surveyed: Int) -> Bool {
   (2 * percent.units - 1) * surveyed <= 2000 * hits < (2 * percent.units + 1) * surveyed
+}
+
+spec fn comes_before(a: SpeciesCover, b: SpeciesCover) -> Bool {
+  a.hits > b.hits or (a.hits == b.hits and a.species <= b.species)
 }
 
 pub fn count_surveyed(transect: Transect) -> Int {
@@ -112,6 +116,11 @@ pub fn of_layer(transect: Transect, layer: Str) -> LayerCover? {
     every i in 0..found.species.size {
       every j in 0..i { found.species[i].species != found.species[j].species }
     }
+  }
+
+  // The commonest species comes first, and ties go by name.
+  claim if result is some(found) {
+    every i in 1..found.species.size { comes_before(found.species[i - 1], found.species[i]) }
   }
 
   // The total is the sum of the exact covers, however large that is.

@@ -3,7 +3,7 @@ import unicode
 import ./cover { LayerCover, Percent }
 import ./notation { total_label }
 import ./survey { Section, Survey }
-import ./transect { Transect }
+import ./transect { Plant, Transect, noted_on }
 
 pub fn render(survey: Survey) -> Text {
   // Each transect is reported once, in the tally's order, with its own heading and its own table.
@@ -101,4 +101,21 @@ spec fn shows(cells: [Text], layer: Str, species: Str, hits: Int, cover: Percent
     and cells[1] == species
     and cells[2] == decimal_with_commas(hits)
     and cells[3] == fixed_point_text(cover.units, 1) + "%"
+}
+
+// Whatever was noted, at any point of any transect, has a row in one of the declared layers.
+pub proof fn no_plant_is_left_out(survey: Survey, index: Int, number: Int, plant: Plant) {
+  require 0 <= index < survey.sections.size
+  require noted_on(survey.sections[index].transect, number, plant) is not none
+
+  spec transect = survey.sections[index].transect
+  claim survey.layers.has(plant.layer) and survey.species.has(plant.species)
+  claim cover.points_surveyed(transect) > 0
+  claim if layer_rows(survey, transect, plant.layer) returns rows {
+    any cells in rows {
+      cells[0] == survey.layers[plant.layer] and cells[1] == survey.species[plant.species]
+    }
+  }
+
+  prove cover.points_with(transect, plant.layer, plant.species) > 0
 }

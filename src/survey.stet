@@ -22,6 +22,23 @@ pub type Survey {
     every number in 1..=section.transect.length { section.transect.points.has(number) }
   }
 
+  // The report goes by the declared layers, so a plant in any other would never be counted.
+  claim every section in @sections { has_known_names(section.transect, @layers, @species) }
+
+spec fn has_known_names(
+  transect: Transect,
+  layers: Map<Text, Text>,
+  species: Map<Text, Text>,
+) -> Bool {
+  every number: Int {
+    every plant: Plant {
+      if noted_on(transect, number, plant) is not none {
+        layers.has(plant.layer) and species.has(plant.species)
+      }
+    }
+  }
+}
+
 pub type Rejected = mistakes(List<Mistake>) | no_transects
 
 // What the lines so far have recorded, and their mistakes.
@@ -48,6 +65,8 @@ type Draft {
   claim @layers.is_empty() or @layers_line is not none
   claim @sections.is_empty() or @layers_line is not none
   claim every _, first_line in @heading_lines { first_line <= @line }
+
+  claim every section in @sections { has_known_names(section.transect, @layers, @species) }
 
 fn Draft.new() -> Draft { Draft {} }
 
@@ -158,7 +177,7 @@ fn Draft.start_transect(edit self, name: Name, length: PointCount) {
 }
 
 fn Draft.mark(edit self, point: Int, status: Status) {
-  proved require status != :vegetated
+  proved require status != :vegetated and not @sections.is_empty()
   claim is_handled(old self, self, if status == :empty { :empty(point) } else { :skipped(point) })
 
   edit section = @sections.last() else panic("a transect has been started")
