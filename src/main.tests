@@ -74,6 +74,36 @@ test "no input, a missing file and help" with scenarios {
   })
 }
 
+test "a second file is refused, and not ignored" with scenarios {
+  with_tool(() => {
+    outcome = run_command("heath heath")
+    expect outcome.exit_code == 2 and outcome.stdout == ""
+    expect outcome.stderr.starts_with("tally: too many arguments")
+  })
+}
+
+test "a line that isn't UTF-8 is a mistake, even as the last comment" with scenarios {
+  with_tool(() => {
+    expect run_command("", input: concat([heath, "# N", [u8(0xe9)]]))
+      == CommandResult { exit_code: 1, stderr: "tally: line 14: the line isn't UTF-8 text\n" }
+  })
+}
+
+test "columns line up, whatever the width of a name's characters" with scenarios {
+  input = "layers: 地面\ntransect A: 1 point\n1 地面: ススキ, Isoe\u{308}tes\n"
+  expected = """
+    Transect A: 1 point surveyed (including 0 empty), 0 skipped
+    Layer  Species  Hits   Cover
+    地面   Isoe\u{308}tes     1  100.0%
+    地面   ススキ      1  100.0%
+    地面   (total)     2  200.0%
+
+    """
+  with_tool(() => {
+    expect run_command("", input: input) == CommandResult { stdout: expected }
+  })
+}
+
 // Changes one byte of the example, or truncates it there.
 test "damaged input doesn't hang or crash the program" (position: u16, new_byte: u8?) {
   var input = copy heath

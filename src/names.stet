@@ -26,3 +26,13 @@ test "case, spacing, invisible marks and how an accent was typed don't make a ne
 
 expect Name.read("  Poa   annua ")?.text == "Poa annua"
 expect Name.read(each("", " ", "-", "?", "\u{200b}")) is none
+
+test "case is ignored where a capital has no one lower-case letter" {
+  (small, capitals) = each(("Straußgras", "STRAUSSGRAS"), ("βάτος", "ΒΆΤΟΣ"))
+  expect Name.read(small)?.key == Name.read(capitals)?.key
+}
+
+test "any difference that can be seen makes another name" {
+  other = each("Carex sp. 3", "Carex sp 2", "Carexsp. 2", "Cárex sp. 2", "Carex sp. 22", "Carex")
+  expect Name.read(other) is some(name) and name.key != Name.read("Carex sp. 2")?.key
+}
