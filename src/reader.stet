@@ -58,6 +58,7 @@ pub fn Reader.finish(take self) -> Survey {
   @draft.finish()
 }
 
+// A line that can't be read is a mistake, so it doesn't matter what stands in for it.
 spec fn read_or_blank(bytes: [u8]) -> Line {
   if notation.parse(bytes) returns line { line } else { :blank }
 }
@@ -130,27 +131,22 @@ proof fn transcript_grows(before: Draft, after: Draft, lines: [Line], line: Line
   claim is_transcript(after.sections, lines + [line])
 
   spec longer = lines + [line]
+
+  // The earlier lines stay in their transects.
   prove every at in 0..lines.size { section_of(longer, at) == section_of(lines, at) }
+
+  // The new line is in the latest.
   prove section_of(longer, lines.size) == after.sections.size - 1
+
+  // It fits, so none of its entries takes an earlier one's place.
   prove every entry: Entry {
     if says(line, entry) {
       entered_on(before.sections[before.sections.size - 1].transect, entry) is none
     }
   }
-
-  prove every index, section in before.sections {
-    every entry: Entry {
-      if entered_on(section.transect, entry) is some(number) {
-        entered_on(after.sections[index].transect, entry) == number
-      }
-    }
-  }
-
-  prove has_headings(after.sections, longer)
-  prove has_every_entry(after.sections, longer)
-  prove has_no_other_entry(after.sections, longer)
 }
 
+// A transect has each entry from just one line, and a point has just one status.
 proof fn no_clash(sections: [Section], lines: [Line], earlier: Int, later: Int) {
   about has_every_entry(sections, lines), section_of(lines, earlier), section_of(lines, later)
 
@@ -170,6 +166,7 @@ proof fn no_clash(sections: [Section], lines: [Line], earlier: Int, later: Int) 
       says(a, :plant(point, Plant { layer: layer.key, species: name.key }))
     }
 
+    // If the later line said one of these too, the transect would have it from both.
     prove every name in species {
       not says(b, :plant(point, Plant { layer: layer.key, species: name.key }))
     }

@@ -66,6 +66,7 @@ type Draft {
   claim @sections.is_empty() or @layers_line is not none
   claim every _, first_line in @heading_lines { first_line <= @line }
 
+  // This becomes the survey's claim.
   claim every section in @sections { has_known_names(section.transect, @layers, @species) }
 
 fn Draft.new() -> Draft { Draft {} }
@@ -94,6 +95,7 @@ fn Draft.finish(take self) -> Survey {
   spec found = old @mistakes
   claim if not found.is_empty() { fails Rejected.mistakes(found) }
 
+  // Or else each transect that has a gap gets a mistake.
   claim if found.is_empty() and (old @sections).any(section => not is_complete(section.transect)) {
     fails Rejected.mistakes(gaps)
       and gaps == (old @sections).filter_map(section => find_gap(section))
@@ -153,11 +155,6 @@ fn Draft.declare_layers(edit self, layers: Names) {
   if @layers_line is some(first_line) { return @lose_place(:layers_again(first_line)) }
   @layers_line = @line
   for at, layer in layers {
-    invariant (old @mistakes).is_prefix_of(@mistakes)
-    invariant every key: Text {
-      @layers.has(key) == layers[..at].any(name => name.key == key)
-    }
-
     invariant (@mistakes.size == (old @mistakes).size)
       == layers[..at].all_distinct(name => name.key)
     invariant if layers[..at].all_distinct(name => name.key) { has_layers(self, layers[..at]) }
@@ -199,15 +196,21 @@ fn Draft.note_plants(edit self, point: Int, layer: Name, species: Names) {
   spec before = @sections[current].transect
   if not @layers.has(layer.key) { return @refuse(:unknown_layer(layer.text)) }
   for at, name in species {
+    // The earlier mistakes stay.
     invariant (old @mistakes).is_prefix_of(@mistakes)
-    invariant @sections.size == (old @sections).size
+
+    // The earlier transects are left alone.
+    invariant only_current_changes(old @sections, @sections)
+
+    // A refusal of the point itself can only come with the first name.
     invariant at == 0 or takes_plants(before, point)
     invariant if at == 0 {
       identical(@sections[current].transect, before) and @mistakes == old @mistakes
     }
 
     invariant at == 0 or takes_plants(@sections[current].transect, point)
-    invariant only_current_changes(old @sections, @sections)
+
+    // The names so far are at this point, and a repeat of one keeps the first's line.
     invariant every other: Int {
       other == point
         or identical(@sections[current].transect.points.get(other), before.points.get(other))
@@ -221,6 +224,7 @@ fn Draft.note_plants(edit self, point: Int, layer: Name, species: Names) {
 
     invariant adds_spellings(old @species, @species, species[..at])
 
+    // Each repeat so far is a mistake, and nothing else is.
     invariant (@mistakes.size == (old @mistakes).size)
       == every done in 0..at { not is_repeat(before, point, layer, species, done) }
     invariant every done in 0..at {

@@ -111,6 +111,7 @@ pub spec fn is_complete(transect: Transect) -> Bool {
   every number in 1..=transect.length { transect.points.has(number) }
 }
 
+// Every point is recorded just when there are as many as the transect has.
 pub proof fn complete_size(transect: Transect) {
   claim is_complete(transect) == (transect.points.size == transect.length)
 
@@ -126,7 +127,6 @@ proof fn counts_up_to(transect: Transect, last: Int) {
   if last > 0 {
     counts_up_to(transect, last - 1)
     prove transect.points.has(last)
-    prove transect.points.keys().has(last)
   }
 }
 
