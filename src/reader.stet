@@ -13,6 +13,10 @@ pub type Reader { draft: Draft, pub readonly lines: ProofOnly<List<Line>> }
 pub fn Reader.new() -> Reader {
   claim result.lines.is_empty()
 
+  // No mistake or name comes from anywhere but the lines.
+  claim result.draft.mistakes.is_empty() and result.draft.layers_line is none
+  claim result.draft.species.is_empty() and result.draft.heading_lines.is_empty()
+
   Reader { draft: Draft.new(), lines: proof_only([]) }
 }
 

@@ -1,6 +1,6 @@
 // Lays out the figures for people to read.
 import unicode
-import ./cover { LayerCover, Percent }
+import ./cover { Percent }
 import ./notation { total_label }
 import ./survey { Section, Survey }
 import ./transect { Plant, Transect, noted_on }
@@ -95,12 +95,12 @@ fn layer_rows(survey: Survey, transect: Transect, layer: Str) -> List<List<Text>
   rows
 }
 
-spec fn shows(cells: [Text], layer: Str, species: Str, hits: Int, cover: Percent) -> Bool {
+spec fn shows(cells: [Text], layer: Str, species: Str, hits: Int, percent: Percent) -> Bool {
   cells.size == 4
     and cells[0] == layer
     and cells[1] == species
     and cells[2] == decimal_with_commas(hits)
-    and cells[3] == fixed_point_text(cover.units, 1) + "%"
+    and cells[3] == fixed_point_text(percent.units, 1) + "%"
 }
 
 // Whatever was noted, at any point of any transect, has a row in one of the declared layers.
