@@ -7,7 +7,8 @@ Plants overlap, so a layer's total may be over 100%.
     tmp/main examples/heath.tally
 
 With no file, or `-`, it reads standard input. It exits with 1 if the tally has mistakes, 2 if the
-arguments are wrong or the input can't be read, and 3 if the report can't be written.
+arguments are wrong or the input can't be read, and 3 if the report can't be written (or 141 if
+its reader went away, as `head` does).
 
 ## The tally
     # Heath survey, 14 June
@@ -53,16 +54,47 @@ and it says:
     tally: line 14: duplicate: "thymus praecox" in layer "ground" at point 1 was already noted on line 5
 
 ## What's proved and what's tested
-Proved, of the entries once they've been read:
-- A species' cover is its share of the points that weren't skipped, to the nearest tenth of a
-  percent, and never over 100%. Each species that was noted in a layer has exactly one figure.
-- A layer's total is the sum of the exact covers, rounded once and never capped.
-- A transect refuses a second entry for a species in the same layer at the same point, and gives the
-  line of the first. An entry in another layer or at another point never gets in the way.
-- In an accepted tally, every point is recorded, and no empty or skipped point has a plant.
-- The report isn't printed unless the tally was accepted.
+The proofs start once a line's notation has been read, and take on trust which spellings are one name.
 
-Only tested: reading the notation, telling when two spellings are one name, passing each line to its
-transect and each refusal to the user, and the text and order of the report and the messages. The
-tests compare the whole command with an independent model on generated surveys, and run a tally of
-200,000 points. Overflow of the counts is checked at run time.
+**Proved, of the tally:**
+- In an accepted tally, each transect has every entry under its heading, and no other.
+- No accepted tally notes a species twice in one layer at one point, on one line or on two. Each of
+  its points is recorded, as just one of vegetated, empty and skipped.
+- A line that can't be read is a mistake. Until such a line, or one that's out of place, each
+  duplicate is a mistake that gives both lines, and so is a second mark on a point or a plant at an
+  empty or skipped one. A point out of range or an undeclared layer is a mistake too, and is named in
+  place of any others on its line.
+- A line that breaks no rule gets no mistake, so the same species in another layer, point or transect
+  is welcome. A tally with no mistakes, at least one transect and no point left out is accepted.
+- A mistake is never dropped. Once the input has been read, each one's message is sent to standard
+  error, no report is printed, and the exit code is 1.
+
+**Proved, of the figures and the report:**
+- A species' cover is its share of the points that weren't skipped, to the nearest tenth of a
+  percent, and never over 100%. Each species that was noted in a layer has exactly one row, and the
+  commonest comes first.
+- A layer's total is the sum of the exact covers, rounded once and never capped.
+- The table's cells spell those very figures, beside the right layer and species.
+- A heading gives the true numbers of surveyed, empty and skipped points. Empty points are among
+  those surveyed, and the surveyed and skipped add up to the transect's length.
+- Standard output gets the accepted tally's report and nothing else, apart from `--help`. The exit
+  code is 0 only if all of it was written. Input that fails partway gets no report.
+
+The claims that join the rows into tables and the tables into a report only restate the code. They
+catch a later slip, but it's the tests that say that the layout is right.
+
+**Only tested:**
+- Splitting the input into lines, and handing each one over.
+- Reading the notation, and telling when two spellings are one name.
+- Lining up the table's columns, which a library does.
+- The wording and order of the messages, and which one a misplaced line or a repeated name gets.
+- In a tally that's refused anyway, which later lines are passed over, and what a refused line leaves
+  behind for later ones to clash with.
+
+The tests compare the command's report, messages and exit code with an independent model. They draw
+tallies with several transects, varied spellings, comments and slips anywhere, and try every three
+lines from a small set. A script runs a tally of 200,000 points.
+
+**Checked at run time:** overflow of the counts, and a few lookups and assumptions inside the program.
+If one failed, the program would stop without a report. It isn't proved that none can, though damaged
+input is tested, and the proofs cover the runs that finish.
