@@ -54,18 +54,18 @@ and it says:
     tally: line 14: duplicate: "thymus praecox" in layer "ground" at point 1 was already noted on line 5
 
 ## What's proved and what's tested
-The proofs start once a line's notation has been read, and take on trust which spellings are one name.
+The proofs start once a line has been read, and take on trust which spellings are one name.
 
 **Proved, of the tally:**
 - In an accepted tally, each transect has every entry under its heading, and no other.
 - No accepted tally notes a species twice in one layer at one point, on one line or on two. Each of
   its points is recorded, as just one of vegetated, empty and skipped.
 - A line that can't be read is a mistake. Until such a line, or one that's out of place, each
-  duplicate is a mistake that gives both lines, and so is a second mark on a point or a plant at an
-  empty or skipped one. A point out of range or an undeclared layer is a mistake too, and is named in
-  place of any others on its line.
-- A line that breaks no rule gets no mistake, so the same species in another layer, point or transect
-  is welcome. A tally with no mistakes, at least one transect and no point left out is accepted.
+  duplicate of a recorded entry is a mistake that gives both lines. So is marking a point that's
+  already recorded, or noting a plant at an empty or skipped one. An undeclared layer or a point out
+  of range is a mistake too, and is named in place of any others on its line.
+- A line that breaks no rule gets no mistake, so a species may recur in another layer, point or
+  transect. A tally with no mistakes, at least one transect and no point left out is accepted.
 - A mistake is never dropped. Once the input has been read, each one's message is sent to standard
   error, no report is printed, and the exit code is 1.
 
@@ -88,13 +88,12 @@ catch a later slip, but it's the tests that say that the layout is right.
 - Reading the notation, and telling when two spellings are one name.
 - Lining up the table's columns, which a library does.
 - The wording and order of the messages, and which one a misplaced line or a repeated name gets.
-- In a tally that's refused anyway, which later lines are passed over, and what a refused line leaves
-  behind for later ones to clash with.
+- In a tally that's refused anyway, what a line with a mistake adds for later ones to clash with.
 
 The tests compare the command's report, messages and exit code with an independent model. They draw
 tallies with several transects, varied spellings, comments and slips anywhere, and try every three
 lines from a small set. A script runs a tally of 200,000 points.
 
-**Checked at run time:** overflow of the counts, and a few lookups and assumptions inside the program.
-If one failed, the program would stop without a report. It isn't proved that none can, though damaged
-input is tested, and the proofs cover the runs that finish.
+**Checked at run time:** overflow of the counts, and a few lookups and assumptions in the program.
+If one failed, it would stop without a report. That isn't proved impossible, though damaged input is
+tested, and the proofs cover the runs that finish.

@@ -6,8 +6,12 @@ spec fn reads_line(before: Draft, after: Draft, bytes: [u8]) -> Bool {
     after.mistakes
       == before.mistakes + [Mistake { line: after.line, problem: :malformed(malformed) }]
   })
-    and if notation.parse(bytes) returns line and not before.has_lost_place {
-      is_handled(before, after, line)
+    and if notation.parse(bytes) returns line {
+      if before.has_lost_place {
+        after.mistakes == before.mistakes and after.has_lost_place
+      } else {
+        is_handled(before, after, line)
+      }
     }
 }
 
@@ -16,9 +20,31 @@ spec fn reads_line(before: Draft, after: Draft, bytes: [u8]) -> Bool {
 spec fn is_handled(before: Draft, after: Draft, line: Line) -> Bool {
   (after.mistakes.size == before.mistakes.size) == fits(before, line)
     and keeps_refusals(before, after, line)
+    and after.has_lost_place == (before.has_lost_place or is_misplaced(before, line))
+    and (if point_of(line) is not none { keeps_entries(before.sections, after.sections) })
     and if fits(before, line) {
       records_entries(before, after, line) and records_names(before, after, line)
     }
+}
+
+// No other mistake may stop the later lines from being checked.
+spec fn is_misplaced(draft: Draft, line: Line) -> Bool {
+  match line {
+    :blank => false
+    :layers(_) => draft.layers_line is not none
+    :transect(_, _) => draft.layers_line is none
+    :plants(_, _, _) | :empty(_) | :skipped(_) => draft.sections.is_empty()
+  }
+}
+
+// Even a line that's refused loses no entry, so a later duplicate is still found.
+spec fn keeps_entries(before: [Section], after: [Section]) -> Bool {
+  section = before.last() else return after.is_empty()
+  only_current_changes(before, after) and every entry: Entry {
+    if entered_on(section.transect, entry) is some(first) {
+      entered_on(after[before.size - 1].transect, entry) == first
+    }
+  }
 }
 
 // Whether a line can come next.
