@@ -166,6 +166,7 @@ proof fn no_clash(sections: [Section], lines: [Line], earlier: Int, later: Int) 
   }
 
   if a is :plants(point, layer, species) {
+    // The transect has each of these plants from the earlier line.
     prove every name in species {
       says(a, :plant(point, Plant { layer: layer.key, species: name.key }))
     }
