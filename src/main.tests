@@ -64,6 +64,16 @@ test "a duplicate gives both lines, and no figures" with scenarios {
   })
 }
 
+test "a list with Chinese commas isn't counted as one species" with scenarios {
+  with_tool(() => {
+    expect run_command("", input: "layers: 地面\ntransect A: 1 point\n1 地面: 芒，白茅，芒\n")
+      == CommandResult {
+        exit_code: 1,
+        stderr: "tally: line 3: a name can't have any kind of comma, colon, semicolon or \"#\" in it: put a plain \",\" between names\n",
+      }
+  })
+}
+
 test "no input, a missing file and help" with scenarios {
   with_tool(() => {
     expect run_command("")
