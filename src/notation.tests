@@ -29,6 +29,26 @@ test "a slip isn't taken for a species" {
   expect parse("layers: ground, empty") fails :reserved
 }
 
+// Each punctuation mark that Unicode 14 calls a comma, colon, semicolon or number sign, below
+// U+10000, and the Greek question mark, which is drawn as a semicolon.
+const list_marks = ",:;#\u{37e}\u{55d}\u{60c}\u{61b}\u{703}\u{704}\u{705}\u{706}\u{707}\u{708}"
+  + "\u{709}\u{7f8}\u{1363}\u{1364}\u{1365}\u{1366}\u{1802}\u{1804}\u{1808}\u{204f}\u{2e32}"
+  + "\u{2e34}\u{2e35}\u{2e41}\u{2e49}\u{2e4c}\u{3001}\u{a4fe}\u{a60d}\u{a6f4}\u{a6f5}\u{a6f6}"
+  + "\u{fe10}\u{fe11}\u{fe13}\u{fe14}\u{fe50}\u{fe51}\u{fe54}\u{fe55}\u{fe5f}\u{ff03}\u{ff0c}"
+  + "\u{ff1a}\u{ff1b}\u{ff64}"
+
+test "two names are read as two or refused, whichever script's mark is between them" {
+  line = "{each("layers", "1 ground")}: Poa{each(list_marks.char_list())}{each("", " ")}Carex"
+  (:layers(listed) | :plants(_, _, listed)) = (parse(line) catch _ { return }) else panic("a list")
+  expect listed == [name("Poa"), name("Carex")]
+}
+
+test "the punctuation that belongs in a name is kept" {
+  species =
+    each("Carex cf. flacca?", "Poa (s.l.)", "Rosa 'Peace'", "ポア・アンヌア", "苔草（未定）？")
+  expect parse("1 ground: {species}") == :plants(1, name("ground"), [name(species)])
+}
+
 test "no name can pass for the report's total" {
   total = each("(total)", " (TOTAL)", "(to\u{ad}tal)")
   expect parse("1 ground: Poa, {total}") fails :total_label
