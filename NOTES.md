@@ -26,6 +26,8 @@
 - A name needs a letter or a digit. A species or a layer can't have `,`, `:`, `;` or `#` in it, or be
   called `empty`, `skipped` or `none`, since those are likelier to be slips than names. Nor can it be
   called `(total)`, which would print as a second total.
+- Only a plain `,` parts two names. Another script's comma, colon, semicolon or `#`, such as `，`, `、`
+  or `،`, is refused in a species or a layer.
 - Two transects can't share a name, and nor can two layers. A tally needs at least one transect.
 - A point may have several lines for one layer, but can be marked empty or skipped only once.
 - Transects and layers are reported in the tally's order. Species go by cover, highest first, and

@@ -1,4 +1,5 @@
 // Reads one line of a tally. Whether it fits with the other lines is for the survey module to say.
+import unicode
 import ./names { Name }
 import ./transect { PointCount }
 
@@ -21,6 +22,7 @@ pub table Malformed | message: Str {
   bad_point         | "expected \"empty\", \"skipped\" or \"LAYER: SPECIES\" after the point's number"
   missing_name      | "a name is missing, or has no letter or digit in it"
   punctuation       | "a name can't have \":\", \";\" or \"#\" in it: put commas between names, and give each layer and comment its own line"
+  other_list_mark   | "a name can't have any kind of comma, colon, semicolon or \"#\" in it: put a plain \",\" between names"
   reserved          | "\"empty\", \"skipped\" and \"none\" can't be names: leave out a layer where nothing grew, or mark the whole point, as in \"3 empty\""
   total_label       | "\"(total)\" can't be a name: leave out totals, since the report works them out"
 }
@@ -29,6 +31,22 @@ pub table Malformed | message: Str {
 // would otherwise be counted as a species.
 const stray_punctuation = ascii_set(":;#")
 const reserved_words: List<Text> = ["empty", "skipped", "none"]
+
+// Other keyboards type other marks, and "芒，白茅" is no more one species than "Poa; Carex" is.
+// These leave out the wide and small forms, such as "，", which NFKC turns into one of them.
+const separators = Set.of(
+  [
+    ",:;#",
+    "\u{3001}",                                                  // Chinese and Japanese
+    "\u{60c}\u{61b}",                                            // Arabic
+    "\u{55d}",                                                   // Armenian
+    "\u{1363}\u{1364}\u{1365}\u{1366}",                          // Ethiopic
+    "\u{1802}\u{1804}\u{1808}",                                  // Mongolian
+    "\u{703}\u{704}\u{705}\u{706}\u{707}\u{708}\u{709}",         // Syriac
+    "\u{7f8}\u{a4fe}\u{a60d}\u{a6f4}\u{a6f5}\u{a6f6}",           // N'Ko, Lisu, Vai and Bamum
+    "\u{204f}\u{2e32}\u{2e34}\u{2e35}\u{2e41}\u{2e49}\u{2e4c}",  // turned, raised and the like
+  ].flat_map(marks => marks.char_list())
+)
 
 // What the report calls a layer's total. A species of this name would look like a second, wrong
 // one.
@@ -80,6 +98,7 @@ fn parse_list(text: Str) -> Names { text.split(',').map(item => parse_name(item)
 
 fn parse_name(text: Str) -> Name {
   if text.find_in(stray_punctuation) is not none { fail Malformed.punctuation }
+  if unicode.nfkc(text).char_list().any(c => separators.has(c)) { fail Malformed.other_list_mark }
   name = Name.read(text) else fail Malformed.missing_name
   if reserved_words.has(name.key) { fail Malformed.reserved }
   if name.key == total_label { fail Malformed.total_label }
