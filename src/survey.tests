@@ -42,6 +42,19 @@ test "every duplicate is named with both of its lines" {
     ]
 }
 
+test "a hybrid is one species, with or without a space after its sign" {
+  expect complaints([
+    layers,
+    heading,
+    "1 shrub: Salix × rubens",
+    "1 shrub: Salix ×rubens",
+    "2 empty",
+  ])
+    == [
+      `line 4: duplicate: "Salix ×rubens" in layer "shrub" at point 1 was already noted on line 3`,
+    ]
+}
+
 test "a point has one status, and lies on its transect" {
   expect complaints([
     layers,
