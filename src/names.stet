@@ -36,3 +36,18 @@ test "any difference that can be seen makes another name" {
   other = each("Carex sp. 3", "Carex sp 2", "Carexsp. 2", "Cárex sp. 2", "Carex sp. 22", "Carex")
   expect Name.read(other) is some(name) and name.key != Name.read("Carex sp. 2")?.key
 }
+
+test "a space beside a sign, or between a word and a number, doesn't make a new name" {
+  pieces = [
+    each("Salix", "мох", "é", "बाँसी", "12", ".", "×", "-", "(", "'"),
+    each("sp", "2", "?", "+"),
+  ]
+  is_word = pieces.map(piece => piece.char_list().any(unicode.is_letter))
+  is_number = pieces.map(piece => piece.to_u64() is not none)
+
+  // Only here does the space say something: "Plot 1 12" isn't "Plot 11 2".
+  is_needed = (is_word[0] and is_word[1]) or (is_number[0] and is_number[1])
+  spaced = Name.read("Poa {pieces[0]} {pieces[1]}") else panic("it has letters")
+  joined = Name.read("Poa {pieces[0]}{pieces[1]}") else panic("it has letters")
+  expect (spaced.key != joined.key) == is_needed
+}

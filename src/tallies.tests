@@ -23,7 +23,7 @@ pub table Site | title: Str {
 }
 
 // The ways to type a name that mustn't make it another name.
-pub type Spelling = plain | capitals | split_accents | invisible_marks
+pub type Spelling = plain | capitals | split_accents | invisible_marks | respaced
 
 pub data Typed<T> { name: T, spelling: Spelling = :plain }
 
@@ -33,6 +33,7 @@ pub fn spell(title: Str, spelling: Spelling) -> Text {
     :capitals => title.upper_ascii().replace("ë", "Ë").replace("é", "É").replace("мох", "МОХ")
     :split_accents => title.replace("ë", "e\u{308}").replace("é", "e\u{301}")
     :invisible_marks => title.replace("s", "s\u{ad}") + "\u{200b}"
+    :respaced => title.replace(". ", ".").replace(", ", " ,").replace("#", "# ")
   }
 }
 
