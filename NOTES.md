@@ -22,6 +22,8 @@
 - A tally is UTF-8, with LF or CR LF line endings. Control characters other than tabs are refused.
 - Two names are the same if they differ only in case, spacing, invisible characters or how an accent
   was typed. Any other difference, such as a misspelling, makes another species.
+- A space counts only between two words or two numbers. So `Salix ×rubens` is `Salix × rubens` and
+  `sp2` is `sp 2`, but `blue bell` isn't `bluebell`, and `Plot 1 12` isn't `Plot 11 2`.
 - A species or a layer is shown as it was first spelled in the tally.
 - A name needs a letter or a digit. A species or a layer can't have `,`, `:`, `;` or `#` in it, or be
   called `empty`, `skipped` or `none`, since those are likelier to be slips than names. Nor can it be

@@ -16,7 +16,33 @@ pub fn Name.read(typed: Str) -> Name? {
   }
 
   if not visible.char_list().any(c => unicode.is_letter(c) or unicode.is_digit(c)) { return none }
-  Name { key: unicode.name_key(tidy(visible)), text: tidy(typed) }
+  Name { key: space_evenly(unicode.name_key(visible)), text: tidy(typed) }
+}
+
+type CharKind = space | sign | digit | letter
+
+fn kind_of(c: Char) -> CharKind {
+  if c.is_space() { return :space }
+  if unicode.is_punctuation_or_symbol(c) { return :sign }
+  if unicode.is_digit(c) { :digit } else { :letter }  // An accent goes with its letter.
+}
+
+// Puts one space between each word, number or sign and the next, so that "sp.2" and "sp. 2" are
+// both "sp . 2".
+fn space_evenly(text: Str) -> Text {
+  var spaced = "", previous = CharKind.space
+  for c in text.chars {
+    kind = kind_of(c)
+    if kind != :space {
+      starts_piece = kind != previous or kind == :sign
+      if starts_piece and not spaced.is_empty() { spaced.push(' ') }
+      spaced.push_char(c)
+    }
+
+    previous = kind
+  }
+
+  spaced
 }
 
 test "case, spacing, invisible marks and how an accent was typed don't make a new name" {

@@ -51,6 +51,7 @@ const separators = Set.of(
 // What the report calls a layer's total. A species of this name would look like a second, wrong
 // one.
 pub const total_label = "(total)"
+const total_key: Text = Name.read(total_label)?.key else panic("it has letters")
 
 pub fn parse(bytes: [u8]) -> Line {
   typed = bytes.utf8() else fail Malformed.not_utf8
@@ -101,6 +102,6 @@ fn parse_name(text: Str) -> Name {
   if unicode.nfkc(text).char_list().any(c => separators.has(c)) { fail Malformed.other_list_mark }
   name = Name.read(text) else fail Malformed.missing_name
   if reserved_words.has(name.key) { fail Malformed.reserved }
-  if name.key == total_label { fail Malformed.total_label }
+  if name.key == total_key { fail Malformed.total_label }
   name
 }

@@ -50,7 +50,7 @@ test "the punctuation that belongs in a name is kept" {
 }
 
 test "no name can pass for the report's total" {
-  total = each("(total)", " (TOTAL)", "(to\u{ad}tal)")
+  total = each("(total)", " (TOTAL)", "( total )", "(to\u{ad}tal)")
   expect parse("1 ground: Poa, {total}") fails :total_label
   expect parse("layers: {total}") fails :total_label
   expect parse("1 ground: total") == :plants(1, name("ground"), [name("total")])
