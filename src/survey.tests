@@ -55,6 +55,14 @@ test "a hybrid is one species, with or without a space after its sign" {
     ]
 }
 
+test "a duplicate is found though a character in it only looks like the first entry's" {
+  first = "1 ground: Capsella bursa-pastoris"
+  again = each("Capsella\u{2800}bursa-pastoris", "Capsella bursa\u{2011}pastoris")
+  expect complaints([layers, heading, first, "1 ground: {again}", "2 empty"]) == [
+    `line 4: duplicate: "` + again + `" in layer "ground" at point 1 was already noted on line 3`,
+  ]
+}
+
 test "a point has one status, and lies on its transect" {
   expect complaints([
     layers,
