@@ -77,3 +77,19 @@ test "a space beside a sign, or between a word and a number, doesn't make a new 
   joined = Name.read("Poa {pieces[0]}{pieces[1]}") else panic("it has letters")
   expect (spaced.key != joined.key) == is_needed
 }
+
+test "blanks, dashes and quotes each make one name, however they were typed" {
+  kinds = [
+    " \u{a0}\u{2007}\u{202f}\u{3000}\u{2800}\u{fffc}\u{1d159}",
+    "-\u{2010}\u{2011}\u{2012}\u{2013}\u{2014}\u{2212}\u{fe63}\u{ff0d}",
+    "'\u{2018}\u{2019}\u{2bb}\u{2bc}",
+    "\"\u{201c}\u{201d}\u{201e}",
+  ]
+  (a_kind, b_kind) = (each(kinds), each(kinds))
+  for a in a_kind.chars {
+    for b in b_kind.chars {
+      expect (Name.read("cat{a}s ear{a}")?.key == Name.read("cat{b}s ear{b}")?.key)
+        == (a_kind == b_kind)
+    }
+  }
+}

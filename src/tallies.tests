@@ -23,7 +23,7 @@ pub table Site | title: Str {
 }
 
 // The ways to type a name that mustn't make it another name.
-pub type Spelling = plain | capitals | split_accents | invisible_marks | respaced
+pub type Spelling = plain | capitals | split_accents | invisible_marks | respaced | lookalikes
 
 pub data Typed<T> { name: T, spelling: Spelling = :plain }
 
@@ -34,6 +34,7 @@ pub fn spell(title: Str, spelling: Spelling) -> Text {
     :split_accents => title.replace("ë", "e\u{308}").replace("é", "e\u{301}")
     :invisible_marks => title.replace("s", "s\u{ad}") + "\u{200b}"
     :respaced => title.replace(". ", ".").replace(", ", " ,").replace("#", "# ")
+    :lookalikes => title.replace(" ", "\u{2800}")
   }
 }
 
