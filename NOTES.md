@@ -20,8 +20,8 @@
 
 ## Other rules
 - A tally is UTF-8, with LF or CR LF line endings. Control characters other than tabs are refused.
-- Two names are the same if they differ only in case, spacing, invisible characters or how an accent
-  was typed. Any other difference, such as a misspelling, makes another species.
+- Two names are the same if they differ only in case, spacing, invisible characters or how an accent,
+  a dash or a quote was typed. Any other difference, such as a misspelling, makes another species.
 - A space counts only between two words or two numbers. So `Salix ×rubens` is `Salix × rubens` and
   `sp2` is `sp 2`, but `blue bell` isn't `bluebell`, and `Plot 1 12` isn't `Plot 11 2`.
 - A species or a layer is shown as it was first spelled in the tally.

@@ -16,7 +16,25 @@ pub fn Name.read(typed: Str) -> Name? {
   }
 
   if not visible.char_list().any(c => unicode.is_letter(c) or unicode.is_digit(c)) { return none }
-  Name { key: space_evenly(unicode.name_key(visible)), text: tidy(typed) }
+  Name { key: key_of(visible), text: tidy(typed) }
+}
+
+fn key_of(visible: Str) -> Text {
+  var plain = ""
+  for c in unicode.name_key(visible).chars { plain.push_char(plain_form(c)) }
+  space_evenly(plain)
+}
+
+// Pasted text and word processors bring in characters that pass for the keyboard's own.
+fn plain_form(c: Char) -> Char {
+  match c {
+    '\u{2800}' | '\u{fffc}' | '\u{1d159}' => ' '  // symbols that are drawn blank
+    '‘' | '’' | '\u{2bb}' | '\u{2bc}' => '\''
+    '“' | '”' | '„' => '"'
+    '\u{2212}' => '-'  // the minus sign
+    _ if unicode.category(c) == :dash_punctuation => '-'
+    else => c
+  }
 }
 
 type CharKind = space | sign | digit | letter

@@ -25,7 +25,7 @@ test "a line that isn't in the notation is refused" {
 test "a slip isn't taken for a species" {
   expect parse("1 ground: {each("", "-", "Poa,", "Poa,,Carex")}") fails :missing_name
   expect parse("1 ground: Poa{each("; Carex", ", shrub: Salix", " # grazed")}") fails :punctuation
-  expect parse("1 ground: {each("empty", "Skipped", "Poa, none")}") fails :reserved
+  expect parse("1 ground: {each("empty", "Skipped", "Poa, none", "none\u{2800}")}") fails :reserved
   expect parse("layers: ground, empty") fails :reserved
 }
 
