@@ -63,6 +63,13 @@ test "a duplicate is found though a character in it only looks like the first en
   ]
 }
 
+test "a Turkish name is one species, with or without its capital" {
+  (small, capital) = each(("ısırgan", "Isırgan"), ("iğde", "İğde"))
+  expect complaints([layers, heading, "1 shrub: {small}", "1 shrub: {capital}", "2 empty"]) == [
+    "line 4: duplicate: \"{capital}\" in layer \"shrub\" at point 1 was already noted on line 3",
+  ]
+}
+
 test "a point has one status, and lies on its transect" {
   expect complaints([
     layers,
