@@ -111,3 +111,16 @@ test "blanks, dashes and quotes each make one name, however they were typed" {
     }
   }
 }
+
+test "every letter is the same name as its capital and its small form" {
+  for code in 0..0x20000 {
+    c = Char.of(u32(code)) else continue
+    if not (unicode.is_upper(c) or unicode.is_lower(c)) { continue }
+    for accent in ["", "\u{301}"] {
+      key = Name.read("Poa {c}{accent}")?.key
+      for other in [unicode.upper_char(c), unicode.lower_char(c), unicode.title_char(c)] {
+        expect Name.read("Poa {other}{accent}")?.key == key
+      }
+    }
+  }
+}
