@@ -24,6 +24,7 @@
   a dash or a quote was typed. Any other difference, such as a misspelling, makes another species.
 - A space counts only between two words or two numbers. So `Salix ×rubens` is `Salix × rubens` and
   `sp2` is `sp 2`, but `blue bell` isn't `bluebell`, and `Plot 1 12` isn't `Plot 11 2`.
+- `i` and the dotless `ı` are one letter, since `I` is the capital of both.
 - A species or a layer is shown as it was first spelled in the tally.
 - A name needs a letter or a digit. A species or a layer can't have `,`, `:`, `;` or `#` in it, or be
   called `empty`, `skipped` or `none`, since those are likelier to be slips than names. Nor can it be

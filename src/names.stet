@@ -20,8 +20,11 @@ pub fn Name.read(typed: Str) -> Name? {
 }
 
 fn key_of(visible: Str) -> Text {
+  // Turkish pairs I with ı and İ with i, and other languages pair I with i, so all four are one.
+  folded = unicode.name_key(visible.replace("ı", "i")).replace("i\u{307}", "i")
+
   var plain = ""
-  for c in unicode.name_key(visible).chars { plain.push_char(plain_form(c)) }
+  for c in unicode.nfc(folded).chars { plain.push_char(plain_form(c)) }
   space_evenly(plain)
 }
 
@@ -116,6 +119,7 @@ test "every letter is the same name as its capital and its small form" {
   for code in 0..0x20000 {
     c = Char.of(u32(code)) else continue
     if not (unicode.is_upper(c) or unicode.is_lower(c)) { continue }
+    if c == '\u{345}' { continue }  // This has a case, but it's an accent and not a letter.
     for accent in ["", "\u{301}"] {
       key = Name.read("Poa {c}{accent}")?.key
       for other in [unicode.upper_char(c), unicode.lower_char(c), unicode.title_char(c)] {
