@@ -34,6 +34,11 @@ fn read_survey(file: cli.FileOrDash?) -> Survey {
   // Input that breaks off isn't taken for a whole tally.
   claim before Reader.finish(_) { io.Reader.each_line returned _ }
 
+  // Input that was read to its end gets the reader's verdict, and no other.
+  claim after io.Reader.each_line(_) returned _ { Reader.finish called }
+  claim after Reader.finish(_) returned _ { succeeds }
+  claim if fails Rejected(_) { Reader.finish failed _ }
+
   var reader = Reader.new()
   io.reader_or_stdin(file?.path()).each_line(line => reader.add_line(line))
   reader.finish()
@@ -43,6 +48,8 @@ fn explain(rejected: Rejected) {
   claim if rejected is :mistakes(mistakes) {
     every mistake in mistakes { io.print_error("tally: {mistake.message()}") called }
   }
+
+  claim if rejected is :no_transects { io.print_error("tally: the input has no transects") called }
 
   match rejected {
     :mistakes(mistakes) => for mistake in mistakes { io.print_error("tally: {mistake.message()}") }

@@ -37,7 +37,15 @@ pub fn Reader.add_line(edit self, bytes: [u8]) {
 pub fn Reader.finish(take self) -> Survey {
   spec found = old @draft.mistakes
   claim if not found.is_empty() { fails Rejected.mistakes(found) }
+  claim if found.is_empty() and has_gap(old @draft) {
+    fails Rejected.mistakes(gaps)
+      and gaps == (old @draft).sections.filter_map(section => find_gap(section))
+  }
+
   claim succeeds == is_finished(old @draft)
+
+  // A refusal always has something to tell the user.
+  claim if fails Rejected.mistakes(told) { not told.is_empty() }
 
   spec lines = old @lines
   claim if succeeds {

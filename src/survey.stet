@@ -96,10 +96,12 @@ fn Draft.finish(take self) -> Survey {
   claim if not found.is_empty() { fails Rejected.mistakes(found) }
 
   // Or else each transect that has a gap gets a mistake.
-  claim if found.is_empty() and (old @sections).any(section => not is_complete(section.transect)) {
+  claim if found.is_empty() and has_gap(old self) {
     fails Rejected.mistakes(gaps)
       and gaps == (old @sections).filter_map(section => find_gap(section))
   }
+
+  claim if fails Rejected.mistakes(told) { not told.is_empty() }
 
   // Nothing else stands in a complete tally's way, and what was recorded is handed on as it is.
   claim succeeds == is_finished(old self)
@@ -112,6 +114,10 @@ fn Draft.finish(take self) -> Survey {
   gaps = @sections.filter_map(section => find_gap(section))
   if not gaps.is_empty() { fail Rejected.mistakes(gaps) }
   Survey { layers: @layers, species: @species, sections: @sections }
+}
+
+spec fn has_gap(draft: Draft) -> Bool {
+  draft.sections.any(section => not is_complete(section.transect))
 }
 
 spec fn is_finished(draft: Draft) -> Bool {
