@@ -7,6 +7,16 @@
   figure, so the tally is refused. That's why a transect has to say how many points it has.
 - **Can one layer be skipped at a point where the others were surveyed?** The spec speaks only of
   skipped points, so no. Every layer of a transect has the same number of surveyed points.
+- **Should a tally list its species first, as it does its layers?** Today any text with a letter or a
+  digit is a species, and only the report's rows show a slip. A list would catch all of these, but
+  every tally would need one:
+  - `1 ground: skipped (flooded)`, `bare`, `n/a` or `0` is a plant, so the point counts as vegetated.
+  - `Poa annua L., 1753` is two species, and `Poa` and `Carex` with only a tab between them are one.
+  - `Salix x rubens` isn't `Salix × rubens`, `ΒΑΤΟΣ` isn't `βάτος`, `ｽｽｷ` isn't `ススキ`, and `Carex`
+    with a Cyrillic `С` isn't `Carex`. So a duplicate that's typed both ways is accepted.
+- **Should a tally end with a line that says so?** Today it doesn't. A file that's cut short is
+  refused only if that leaves a point unrecorded or a line unreadable. So whole transects, or the
+  last point's last entries, can be lost without warning, and `Festuca ov` counts as a species.
 
 ## Rules that must always hold
 1. A species' cover in a layer is the percentage of the transect's surveyed points where it was
@@ -19,7 +29,8 @@
 6. A tally with a mistake in it gives no figures at all.
 
 ## Other rules
-- A tally is UTF-8, with LF or CR LF line endings. Control characters other than tabs are refused.
+- A tally is UTF-8, with LF or CR LF line endings. Control characters other than tabs are refused,
+  and so are the invisible marks that set the direction of text, even in a comment.
 - Two names are the same if they differ only in case, spacing, invisible characters or how an accent,
   a dash or a quote was typed. Any other difference, such as a misspelling, makes another species.
 - A space counts only between two words or two numbers. So `Salix ×rubens` is `Salix × rubens` and
@@ -34,7 +45,7 @@
 - Two transects can't share a name, and nor can two layers. A tally needs at least one transect.
 - A point may have several lines for one layer, but can be marked empty or skipped only once.
 - Transects and layers are reported in the tally's order. Species go by cover, highest first, and
-  then by name, ignoring case.
+  then by name, ignoring case. Accented letters come after `z`.
 - Cover has one decimal place, and a tie rounds up. A cover below 0.05% shows as 0.0%, beside its hits.
 - A transect whose points were all skipped is reported as having unknown cover, and not as 0%.
 - After a line that can't be read or is out of place, only the notation of later lines is checked.

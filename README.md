@@ -34,7 +34,9 @@ its reader went away, as `head` does).
 | `POINT skipped` | Nobody looked. The point doesn't count. |
 | `# text` | A comment, on a line of its own. |
 
-Every point has to be recorded, in any order. Case and extra spaces don't matter.
+Every point has to be recorded, in any order. Case and extra spaces don't matter. Put a plain `,`
+between names. Any other spelling of a species counts as another species, so look over the report's
+rows for slips. NOTES.md says just when two spellings are one name.
 
 ## The report
     Transect North ridge: 5 points surveyed (including 1 empty), 1 skipped
@@ -54,7 +56,8 @@ and it says:
     tally: line 14: duplicate: "thymus praecox" in layer "ground" at point 1 was already noted on line 5
 
 ## What's proved and what's tested
-The proofs start once a line has been read, and take on trust which spellings are one name.
+The proofs start once a line has been read. They take on trust where one name ends and the next
+begins, and which spellings are one name.
 
 **Proved, of the tally:**
 - In an accepted tally, each transect has every entry under its heading, and no other.

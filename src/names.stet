@@ -79,7 +79,7 @@ test "case is ignored where a capital has no one lower-case letter" {
   expect Name.read(small)?.key == Name.read(capitals)?.key
 }
 
-test "any difference that can be seen makes another name" {
+test "another letter, number or sign, or two words run together, makes another name" {
   other = each("Carex sp. 3", "Carex sp 2", "Carexsp. 2", "Cárex sp. 2", "Carex sp. 22", "Carex")
   expect Name.read(other) is some(name) and name.key != Name.read("Carex sp. 2")?.key
 }
