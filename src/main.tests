@@ -74,6 +74,45 @@ test "a list with Chinese commas isn't counted as one species" with scenarios {
   })
 }
 
+test "a point that's skipped with a remark isn't counted as surveyed" with scenarios {
+  input = """
+    layers: ground, shrub
+    transect Marsh: 4 points
+    1 ground: Carex nigra
+    2 ground: Carex nigra
+    3 empty
+    4 ground: skipped (flooded)
+    """
+  with_tool(() => {
+    expect run_command("", input: input) == CommandResult {
+      exit_code: 1,
+      stderr: `tally: line 6: "empty", "skipped" and "none" can't be names: leave out a layer where nothing grew, or mark the whole point, as in "3 empty"`
+        + "\n",
+    }
+  })
+}
+
+test "a transect may be called empty, and a plant's name may start with none" with scenarios {
+  input = """
+    layers: ground
+    transect Empty quarter: 3 points
+    1 ground: None-so-pretty, Empetrum nigrum
+    2 ground: Empetrum nigrum
+    3 skipped
+    """
+  expected = """
+    Transect Empty quarter: 2 points surveyed (including 0 empty), 1 skipped
+    Layer   Species          Hits   Cover
+    ground  Empetrum nigrum     2  100.0%
+    ground  None-so-pretty      1   50.0%
+    ground  (total)             3  150.0%
+
+    """
+  with_tool(() => {
+    expect run_command("", input: input) == CommandResult { stdout: expected }
+  })
+}
+
 test "no input, a missing file and help" with scenarios {
   with_tool(() => {
     expect run_command("")
