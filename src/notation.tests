@@ -29,6 +29,48 @@ test "a slip isn't taken for a species" {
   expect parse("layers: ground, empty") fails :reserved
 }
 
+fn is_reserved(line: Str) -> Bool {
+  _ = parse(line) catch :reserved { return true }
+  false
+}
+
+test "a species or a layer is refused just when its first word is a point's mark" {
+  (word, is_mark) = each(
+    ("skipped", true),
+    ("Empty", true),
+    ("SKİPPED", true),
+    ("emp\u{ad}ty", true),
+    ("none", false),
+    ("Emptyleaf", false),
+    ("unskipped", false),
+    ("skip", false),
+    ("emptý", false),
+    ("empty\u{331}", false),
+    ("Poa empty", false),
+    ("мох (skipped)", false),
+  )
+  for opening in ["", "(", "? ", "2 ", "“", "① "] {
+    for ending in ["", ".", ")", " (flooded)", " - bare peat", "2", "¹", "\u{2800}wet"] {
+      typed = "{opening}{word}{ending}"
+      for line in ["layers: a, {typed}", "1 {typed}: Poa", "1 ground: Poa, {typed}"] {
+        expect is_reserved(line) == (is_mark or typed == "none")
+      }
+
+      expect parse("transect {typed}: 1 point") == :transect(name(typed), 1)
+    }
+  }
+}
+
+test "no sign, number or space beside a point's mark makes it a species" {
+  for code in 0..0x20000 {
+    c = Char.of(u32(code)) else continue
+    is_in_word = unicode.category(c).label[0] is 'L' | 'M'
+    if is_in_word or unicode.category(c) is :unassigned | :private_use { continue }
+    expect parse("1 ground: {c}skipped") fails Malformed(_)
+    expect parse("1 ground: empty{c}") fails Malformed(_)
+  }
+}
+
 // Each punctuation mark that Unicode 14 calls a comma, colon, semicolon or number sign, below
 // U+10000, and the Greek question mark, which is drawn as a semicolon.
 const list_marks = ",:;#\u{37e}\u{55d}\u{60c}\u{61b}\u{703}\u{704}\u{705}\u{706}\u{707}\u{708}"
