@@ -10,7 +10,7 @@
 - **Should a tally list its species first, as it does its layers?** Today any text with a letter or a
   digit is a species, and only the report's rows show a slip. A list would catch all of these, but
   every tally would need one:
-  - `1 ground: skipped (flooded)`, `bare`, `n/a` or `0` is a plant, so the point counts as vegetated.
+  - `1 ground: bare`, `n/a` or `0` is a plant, so the point counts as vegetated.
   - `Poa annua L., 1753` is two species, and `Poa` and `Carex` with only a tab between them are one.
   - `Salix x rubens` isn't `Salix × rubens`, `ΒΑΤΟΣ` isn't `βάτος`, `ｽｽｷ` isn't `ススキ`, and `Carex`
     with a Cyrillic `С` isn't `Carex`. So a duplicate that's typed both ways is accepted.
@@ -38,8 +38,10 @@
 - `i` and the dotless `ı` are one letter, since `I` is the capital of both.
 - A species or a layer is shown as it was first spelled in the tally.
 - A name needs a letter or a digit. A species or a layer can't have `,`, `:`, `;` or `#` in it, or be
-  called `empty`, `skipped` or `none`, since those are likelier to be slips than names. Nor can it be
   called `(total)`, which would print as a second total.
+- A species or a layer is refused if its first run of letters is `empty` or `skipped`, in any case, as
+  in `(skipped)` or `Empty - bare peat`. An accent counts as part of its letter. `none` is refused only
+  as a whole name, since `None-so-pretty` is a plant. A transect may have any of these names.
 - Only a plain `,` parts two names. Another script's comma, colon, semicolon or `#`, such as `，`, `、`
   or `،`, is refused in a species or a layer.
 - Two transects can't share a name, and nor can two layers. A tally needs at least one transect.

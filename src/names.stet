@@ -19,6 +19,17 @@ pub fn Name.read(typed: Str) -> Name? {
   Name { key: key_of(visible), text: tidy(typed) }
 }
 
+// The first run of letters, as the key spells it. That's "poa" for "2 (Poa) annua".
+pub fn Name.first_word(self) -> Str {
+  (_, from_word) = unicode.split_prefix_where(@key, c => not unicode.is_letter(c))
+  (word, _) = unicode.split_prefix_where(from_word, c => unicode.is_letter(c) or is_accent(c))
+  word
+}
+
+fn is_accent(c: Char) -> Bool {
+  unicode.category(c) is :nonspacing_mark | :spacing_mark | :enclosing_mark
+}
+
 fn key_of(visible: Str) -> Text {
   // Turkish pairs I with ı and İ with i, and other languages pair I with i, so all four are one.
   folded = unicode.name_key(visible.replace("ı", "i")).replace("i\u{307}", "i")

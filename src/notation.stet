@@ -27,10 +27,9 @@ pub table Malformed | message: Str {
   total_label       | "\"(total)\" can't be a name: leave out totals, since the report works them out"
 }
 
-// These are refused in a list, where a slip such as "Poa; Carex", "Poa # grazed" or "ground: none"
-// would otherwise be counted as a species.
+// These are refused in a list, where a slip such as "Poa; Carex" or "Poa # grazed" would
+// otherwise be counted as a species.
 const stray_punctuation = ascii_set(":;#")
-const reserved_words: List<Text> = ["empty", "skipped", "none"]
 
 // Other keyboards type other marks, and "芒，白茅" is no more one species than "Poa; Carex" is.
 // These leave out the wide and small forms, such as "，", which NFKC turns into one of them.
@@ -101,7 +100,12 @@ fn parse_name(text: Str) -> Name {
   if text.find_in(stray_punctuation) is not none { fail Malformed.punctuation }
   if unicode.nfkc(text).char_list().any(c => separators.has(c)) { fail Malformed.other_list_mark }
   name = Name.read(text) else fail Malformed.missing_name
-  if reserved_words.has(name.key) { fail Malformed.reserved }
+  if is_remark(name) { fail Malformed.reserved }
   if name.key == total_key { fail Malformed.total_label }
   name
+}
+
+// Whether it says that no plant was seen, as "skipped (flooded)" does. "None-so-pretty" is a plant.
+fn is_remark(name: Name) -> Bool {
+  name.first_word() is "empty" | "skipped" or name.key == "none"
 }
