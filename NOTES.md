@@ -1,12 +1,6 @@
 # Notes
 
 ## Open questions
-- **Should a total be the sum of the exact covers, or of the rounded ones that are printed?** It's
-  the exact sum, rounded once, so three species at 33.3% each total 100.0% and not 99.9%.
-- **Is a point that the tally never mentions empty or skipped?** Either guess could distort every
-  figure, so the tally is refused. That's why a transect has to say how many points it has.
-- **Can one layer be skipped at a point where the others were surveyed?** The spec speaks only of
-  skipped points, so no. Every layer of a transect has the same number of surveyed points.
 - **Should a tally list its species first, as it does its layers?** Today any text with a letter or a
   digit is a species, and only the report's rows show a slip. A list would catch all of these, but
   every tally would need one:
@@ -14,9 +8,6 @@
   - `Poa annua L., 1753` is two species, and `Poa` and `Carex` with only a tab between them are one.
   - `Salix x rubens` isn't `Salix × rubens`, `ΒΑΤΟΣ` isn't `βάτος`, `ｽｽｷ` isn't `ススキ`, and `Carex`
     with a Cyrillic `С` isn't `Carex`. So a duplicate that's typed both ways is accepted.
-- **Should a tally end with a line that says so?** Today it doesn't. A file that's cut short is
-  refused only if that leaves a point unrecorded or a line unreadable. So whole transects, or the
-  last point's last entries, can be lost without warning, and `Festuca ov` counts as a species.
 
 ## Rules that must always hold
 1. A species' cover in a layer is the percentage of the transect's surveyed points where it was
@@ -45,10 +36,15 @@
 - Only a plain `,` parts two names. Another script's comma, colon, semicolon or `#`, such as `，`, `、`
   or `،`, is refused in a species or a layer.
 - Two transects can't share a name, and nor can two layers. A tally needs at least one transect.
+- A point that's never mentioned is refused. That's why a transect says how many points it has.
+- A point is skipped as a whole, never in one layer. So every layer of a transect has the same number
+  of surveyed points.
+- A tally has no end line.
 - A point may have several lines for one layer, but can be marked empty or skipped only once.
 - Transects and layers are reported in the tally's order. Species go by cover, highest first, and
   then by name, ignoring case. Accented letters come after `z`.
 - Cover has one decimal place, and a tie rounds up. A cover below 0.05% shows as 0.0%, beside its hits.
+- A total is the exact sum, rounded once. So three species at 33.3% each total 100.0%, and not 99.9%.
 - A transect whose points were all skipped is reported as having unknown cover, and not as 0%.
 - After a line that can't be read or is out of place, only the notation of later lines is checked.
   Unrecorded points are reported once there are no other mistakes.

@@ -38,6 +38,10 @@ Every point has to be recorded, in any order. Case and extra spaces don't matter
 between names. Any other spelling of a species counts as another species, so look over the report's
 rows for slips. NOTES.md says just when two spellings are one name.
 
+A tally has no end line, so a file that's cut short can go unnoticed. It's refused only if what's
+left has a mistake, such as an unrecorded point. Whole transects, or the last point's last entries,
+can be lost without warning.
+
 ## The report
     Transect North ridge: 5 points surveyed (including 1 empty), 1 skipped
     Layer   Species           Hits   Cover
