@@ -27,7 +27,8 @@
 - A space counts only between two words or two numbers. So `Salix ×rubens` is `Salix × rubens` and
   `sp2` is `sp 2`, but `blue bell` isn't `bluebell`, and `Plot 1 12` isn't `Plot 11 2`.
 - `i` and the dotless `ı` are one letter, since `I` is the capital of both.
-- A species or a layer is shown as it was first spelled in the tally.
+- A layer is shown as it was declared. A species is shown as the list spells it, or with no list, as
+  it was first spelled in the tally. A listed species gets a row only where it was noted.
 - A name needs a letter or a digit. A species or a layer can't have `,`, `:`, `;` or `#` in it, or be
   called `(total)`, which would print as a second total.
 - A species or a layer is refused if its first run of letters is `empty` or `skipped`, in any case, as
@@ -35,6 +36,9 @@
   as a whole name, since `None-so-pretty` is a plant. A transect may have any of these names.
 - Only a plain `,` parts two names. Another script's comma, colon, semicolon or `#`, such as `，`, `、`
   or `،`, is refused in a species or a layer.
+- `species:` lines stand after the `layers:` line and before the first transect, and are out of place
+  anywhere else. Each has at least one name. A species that's listed again, on one line or two, is a
+  mistake that gives the line where it was first listed.
 - Two transects can't share a name, and nor can two layers. A tally needs at least one transect.
 - A point that's never mentioned is refused. That's why a transect says how many points it has.
 - A point is skipped as a whole, never in one layer. So every layer of a transect has the same number

@@ -32,6 +32,7 @@ spec fn is_misplaced(draft: Draft, line: Line) -> Bool {
   match line {
     :blank => false
     :layers(_) => draft.layers_line is not none
+    :species(_) => draft.layers_line is none or not draft.sections.is_empty()
     :transect(_, _) => draft.layers_line is none
     :plants(_, _, _) | :empty(_) | :skipped(_) => draft.sections.is_empty()
   }
@@ -52,6 +53,9 @@ spec fn fits(draft: Draft, line: Line) -> Bool {
   match line {
     :blank => true
     :layers(layers) => draft.layers_line is none and layers.all_distinct(name => name.key)
+    :species(species) => draft.layers_line is not none
+      and draft.sections.is_empty()
+      and are_new(draft.listed_on, species)
     :transect(name, _) => draft.layers_line is not none and not draft.heading_lines.has(name.key)
     :empty(point) | :skipped(point) => draft.sections.last() is some(section)
       and 1 <= point <= section.transect.length
@@ -61,6 +65,10 @@ spec fn fits(draft: Draft, line: Line) -> Bool {
       and takes_plants(section.transect, point)
       and every at in 0..species.size { not is_repeat(section.transect, point, layer, species, at) }
   }
+}
+
+spec fn are_new(listed_on: Map<Text, Int>, species: [Name]) -> Bool {
+  species.all_distinct(name => name.key) and every name in species { not listed_on.has(name.key) }
 }
 
 spec fn takes_plants(transect: Transect, point: Int) -> Bool {
@@ -91,7 +99,7 @@ spec fn keeps_refusals(before: Draft, after: Draft, line: Line) -> Bool {
   section = before.sections.last() else return true
   transect = section.transect
   match line {
-    :blank | :layers(_) | :transect(_, _) => true
+    :blank | :layers(_) | :species(_) | :transect(_, _) => true
     :empty(point) | :skipped(point) => keeps_point_refusal(transect, after, point)
     :plants(_, layer, _) if not before.layers.has(layer.key) =>
       has_mistake(after, :unknown_layer(layer.text))
@@ -144,7 +152,7 @@ spec fn marked_on(transect: Transect, number: Int, status: Status) -> Int? {
 spec fn records_entries(before: Draft, after: Draft, line: Line) -> Bool {
   current = before.sections.size - 1
   match line {
-    :blank | :layers(_) => identical(after.sections, before.sections)
+    :blank | :layers(_) | :species(_) => identical(after.sections, before.sections)
     :transect(name, length) => after.sections.size == before.sections.size + 1
       and before.sections.is_prefix_of(after.sections)
       and is_headed(after.sections[current + 1], name, length, after.line)
@@ -185,10 +193,15 @@ spec fn records_names(before: Draft, after: Draft, line: Line) -> Bool {
   } else {
     after.layers_line == before.layers_line and identical(after.layers, before.layers)
   })
-    and (if line is :plants(_, _, species) {
+    and (if line is :species(species) | :plants(_, _, species) {
       adds_spellings(before.species, after.species, species)
     } else {
       identical(after.species, before.species)
+    })
+    and (if line is :species(species) {
+      adds_to_list(before.listed_on, after.listed_on, species, after.line)
+    } else {
+      identical(after.listed_on, before.listed_on)
     })
     and every key: Text {
       after.heading_lines.has(key)
@@ -205,5 +218,17 @@ spec fn has_layers(draft: Draft, layers: [Name]) -> Bool {
 spec fn adds_spellings(before: Map<Text, Text>, after: Map<Text, Text>, names: [Name]) -> Bool {
   every key: Text {
     after.get(key) == (before.get(key) else names.first_where(name => name.key == key)?.text)
+  }
+}
+
+spec fn adds_to_list(
+  before: Map<Text, Int>,
+  after: Map<Text, Int>,
+  names: [Name],
+  line: Int,
+) -> Bool {
+  every key: Text {
+    after.get(key)
+      == (before.get(key) else if names.any(name => name.key == key) { line } else { none })
   }
 }

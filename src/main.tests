@@ -113,6 +113,36 @@ test "a transect may be called empty, and a plant's name may start with none" wi
   })
 }
 
+test "a listed species is spelled as the list does, and has a row only where it was noted"
+    with scenarios {
+  input = """
+    layers: ground, shrub
+    species: Thymus praecox, Festuca ovina
+    # Woody plants
+    Species: Salix × rubens, Quercus robur
+    transect North: 4 points
+    1 ground: thymus PRAECOX, festuca ovina
+    1 shrub: salix ×rubens
+    2 ground: Festuca ovina, Thymus praecox, Salix × rubens
+    3 empty
+    4 skipped
+    """
+  expected = """
+    Transect North: 3 points surveyed (including 1 empty), 1 skipped
+    Layer   Species         Hits   Cover
+    ground  Festuca ovina      2   66.7%
+    ground  Thymus praecox     2   66.7%
+    ground  Salix × rubens     1   33.3%
+    ground  (total)            5  166.7%
+    shrub   Salix × rubens     1   33.3%
+    shrub   (total)            1   33.3%
+
+    """
+  with_tool(() => {
+    expect run_command("", input: input) == CommandResult { stdout: expected }
+  })
+}
+
 test "no input, a missing file and help" with scenarios {
   with_tool(() => {
     expect run_command("")

@@ -10,6 +10,8 @@ pub type Problem =
   | layers_again(first_line: Int)
   | repeated_layer(layer: Text)
   | unknown_layer(layer: Text)
+  | species_too_late
+  | repeated_species(species: Text, first_line: Int)
   | no_transect_yet
   | repeated_transect(name: Text, first_line: Int)
   | no_such_point(point: Int, length: Int)
@@ -20,7 +22,9 @@ pub type Problem =
 pub fn Mistake.message(self) -> Text {
   // Every message gives its own line, and one about a second entry gives the first's too.
   claim result.starts_with("line {@line}: ")
-  claim if @problem is :duplicate(_, _, _, first_line) | :already_marked(_, _, first_line) {
+  claim if @problem is :duplicate(_, _, _, first_line)
+      | :already_marked(_, _, first_line)
+      | :repeated_species(_, first_line) {
     result.ends_with(" line {first_line}")
   }
 
@@ -30,6 +34,9 @@ pub fn Mistake.message(self) -> Text {
     :layers_again(first_line) => "the layers were already declared on line {first_line}"
     :repeated_layer(layer) => "the layer \"{layer}\" is declared twice"
     :unknown_layer(layer) => "\"{layer}\" isn't one of the declared layers"
+    :species_too_late => "list the species before the first transect"
+    :repeated_species(species, first_line) =>
+      "\"{species}\" was already listed on line {first_line}"
     :no_transect_yet => "start a transect before its points, as in \"transect North: 50 points\""
     :repeated_transect(name, first_line) =>
       "transect \"{name}\" was already started on line {first_line}"

@@ -22,9 +22,10 @@ fn notes(line: Line, point: Int, layer: Layer, species: Species) -> Bool {
     and names.any(typed => typed.name == species)
 }
 
+// A list comes before any entry, so its spelling is the first.
 fn first_spelling(lines: [Line], species: Species) -> Text {
   for line in lines {
-    if line is :plants(_, _, names)
+    if line is :species(names) | :plants(_, _, names)
         and names.first_where(typed => typed.name == species) is some(first) {
       return species_text(first)
     }
@@ -123,20 +124,22 @@ fn record_problems(line: Line, number: Int, length: Int, edit facts: List<Fact>)
 // Why a line can't be read, or can't come after the earlier ones.
 fn disorder(earlier: [Line], line: Line) -> Text? {
   layers_at = earlier.find_where(each_line => each_line is :layers(_))
+  has_started = earlier.any(each_line => each_line is :heading(_, _))
   match line {
     :aside(_) => none
     :garbled(garble) => garble.message
     :layers(_) => "the layers were already declared on line {try layers_at + 1}"
     _ if layers_at is none => `declare the layers first, as in "layers: ground, shrub, canopy"`
-    :heading(_, _) => none
-    _ if earlier.any(each_line => each_line is :heading(_, _)) => none
+    :species(_) if has_started => "list the species before the first transect"
+    :species(_) | :heading(_, _) => none
+    _ if has_started => none
     else => `start a transect before its points, as in "transect North: 50 points"`
   }
 }
 
 fn line_mistakes(lines: [Line]) -> List<Text> {
   var mistakes = List<Text>(), is_lost = false
-  var declared = List<Layer>(), length = 0, facts = List<Fact>()
+  var declared = List<Layer>(), listed = List<(Species, Int)>(), length = 0, facts = List<Fact>()
   for at, line in lines {
     if is_lost and line is not :garbled(_) { continue }
     var problems = List<Text>()
@@ -152,6 +155,13 @@ fn line_mistakes(lines: [Line]) -> List<Text> {
           }
 
           declared.push(layer.name)
+        }
+        :species(names) => for typed in names {
+          if listed.first_where(((species, _)) => species == typed.name) is some((_, first)) {
+            problems.push("\"{species_text(typed)}\" was already listed on line {first}")
+          }
+
+          listed.push((typed.name, at + 1))
         }
         :heading(site, points) => {
           same = lines[..at].find_where(
@@ -263,6 +273,7 @@ fn small_world() -> List<Line> {
   moss = Typed { name: Species.moss }
   [
     :layers([ground]),
+    :species([ash]),
     :garbled(:misspelled_heading),
     :heading(Typed { name: :ridge, spelling: :capitals }, 1),
     :heading(Typed { name: :fen }, 1),
@@ -286,5 +297,22 @@ test "every three lines under a heading get the model's outcome" with scenarios 
     :heading(Typed { name: :ridge }, 2),
   ]
   lines = start + [each(world), each(world), each(world)]
+  expect_outcome(tallies.type_out(lines, []), expected_outcome(lines))
+}
+
+test "every three lines above a heading get the model's outcome" with scenarios {
+  ground = Typed { name: Layer.ground }
+  ash = Typed { name: Species.ash }
+  moss = Typed { name: Species.moss }
+  world: List<Line> = [
+    :aside(:comment),
+    :layers([ground]),
+    :species([Typed { name: :ash, spelling: :capitals }]),
+    :species([moss, ash]),
+    :species([moss, moss]),
+    :species([moss]),
+  ]
+  end: List<Line> = [:heading(Typed { name: :ridge }, 1), :plants(1, ground, [ash])]
+  lines = [each(world), each(world), each(world)] + end
   expect_outcome(tallies.type_out(lines, []), expected_outcome(lines))
 }

@@ -8,6 +8,7 @@ pub type Names = List<Name> where it.size >= 1
 pub type Line =
   | blank  // or a comment
   | layers(Names)
+  | species(Names)
   | transect(name: Name, length: PointCount)
   | plants(point: Int, layer: Name, species: Names)
   | empty(point: Int)
@@ -16,7 +17,7 @@ pub type Line =
 pub table Malformed | message: Str {
   not_utf8          | "the line isn't UTF-8 text"
   control           | "the line has a control character in it"
-  unknown           | "expected \"layers:\", \"transect\" or a point's number"
+  unknown           | "expected \"layers:\", \"species:\", \"transect\" or a point's number"
   bad_transect      | "expected \"transect NAME: N points\", where N is at least 1"
   bad_number        | "a point's number is a whole number, from 1 to the transect's last"
   bad_point         | "expected \"empty\", \"skipped\" or \"LAYER: SPECIES\" after the point's number"
@@ -62,8 +63,9 @@ pub fn parse(bytes: [u8]) -> Line {
 
   line = names.tidy(typed)
   if line.is_empty() or line.starts_with("#") { return :blank }
-  if line.cut(':') is (label, some(list)) and label.trim().equals_no_case_ascii("layers") {
-    return :layers(parse_list(list))
+  if line.cut(':') is (label, some(list)) {
+    if label.trim().equals_no_case_ascii("layers") { return :layers(parse_list(list)) }
+    if label.trim().equals_no_case_ascii("species") { return :species(parse_list(list)) }
   }
 
   (first_word, rest) = line.cut(' ')

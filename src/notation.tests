@@ -3,6 +3,8 @@ fn name(text: Str) -> Name { Name.read(text) else panic("that's a name") }
 test "each kind of line is read" {
   expect parse(each("", " \t", "# wet, 12 °C", "  #1 empty")) == :blank
   expect parse("layers: ground, 0.5-2 m") == :layers([name("ground"), name("0.5-2 m")])
+  expect parse("Species :Poa annua,moss") == :species([name("Poa annua"), name("moss")])
+  expect parse("7 species: Poa") == :plants(7, name("species"), [name("Poa")])
   expect parse("transect Fen #2, 09:30: 50 points") == :transect(name("Fen #2, 09:30"), 50)
   expect parse("Transect A:1 Point") == :transect(name("A"), 1)
   expect parse("7 empty") == :empty(7)
@@ -14,7 +16,7 @@ test "each kind of line is read" {
 test "a line that isn't in the notation is refused" {
   expect parse([u8(0xff)]) fails :not_utf8
   expect parse(each("1 ground: a\u{1b}[2J", "# a\r1 empty", "# a\u{2028}1 empty")) fails :control
-  expect parse(each("ground: Poa", "layers ground", "-1 empty", "é")) fails :unknown
+  expect parse(each("ground: Poa", "layers ground", "species Poa", "-1 empty", "é")) fails :unknown
   expect parse(each("1.5 empty", "1-3 empty", "99999999999999999999 empty")) fails :bad_number
   expect parse(each("1", "1 Poa", "1 empty skipped")) fails :bad_point
   expect parse(
@@ -23,9 +25,10 @@ test "a line that isn't in the notation is refused" {
 }
 
 test "a slip isn't taken for a species" {
-  expect parse("1 ground: {each("", "-", "Poa,", "Poa,,Carex")}") fails :missing_name
-  expect parse("1 ground: Poa{each("; Carex", ", shrub: Salix", " # grazed")}") fails :punctuation
-  expect parse("1 ground: {each("empty", "Skipped", "Poa, none", "none\u{2800}")}") fails :reserved
+  label = each("1 ground", "species")
+  expect parse("{label}: {each("", "-", "Poa,", "Poa,,Carex")}") fails :missing_name
+  expect parse("{label}: Poa{each("; Carex", ", shrub: Salix", " # grazed")}") fails :punctuation
+  expect parse("{label}: {each("empty", "Skipped", "Poa, none", "none\u{2800}")}") fails :reserved
   expect parse("layers: ground, empty") fails :reserved
 }
 
@@ -52,7 +55,12 @@ test "a species or a layer is refused just when its first word is a point's mark
   for opening in ["", "(", "? ", "2 ", "“", "① "] {
     for ending in ["", ".", ")", " (flooded)", " - bare peat", "2", "¹", "\u{2800}wet"] {
       typed = "{opening}{word}{ending}"
-      for line in ["layers: a, {typed}", "1 {typed}: Poa", "1 ground: Poa, {typed}"] {
+      for line in [
+        "layers: a, {typed}",
+        "species: {typed}",
+        "1 {typed}: Poa",
+        "1 ground: Poa, {typed}",
+      ] {
         expect is_reserved(line) == (is_mark or typed == "none")
       }
 
@@ -94,6 +102,6 @@ test "the punctuation that belongs in a name is kept" {
 test "no name can pass for the report's total" {
   total = each("(total)", " (TOTAL)", "( total )", "(to\u{ad}tal)")
   expect parse("1 ground: Poa, {total}") fails :total_label
-  expect parse("layers: {total}") fails :total_label
+  expect parse("{each("layers", "species")}: {total}") fails :total_label
   expect parse("1 ground: total") == :plants(1, name("ground"), [name("total")])
 }

@@ -16,6 +16,7 @@ pub fn Reader.new() -> Reader {
   // No mistake or name comes from anywhere but the lines.
   claim result.draft.mistakes.is_empty() and result.draft.layers_line is none
   claim result.draft.species.is_empty() and result.draft.heading_lines.is_empty()
+  claim result.draft.listed_on.is_empty()
 
   Reader { draft: Draft.new(), lines: proof_only([]) }
 }

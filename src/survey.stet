@@ -47,6 +47,7 @@ type Draft {
   layers_line: Int? = none,
   layers: Map<Text, Text> = Map(),
   species: Map<Text, Text> = Map(),
+  listed_on: Map<Text, Int> = Map(),  // each listed species' line, or empty if there's no list
   sections: List<Section> = [],
   heading_lines: Map<Text, Int> = Map(),
   mistakes: List<Mistake> = [],
@@ -83,6 +84,7 @@ fn Draft.add_line(edit self, bytes: [u8]) {
     :blank => {}
     :layers(layers) => @declare_layers(layers)
     _ if @layers_line is none => @lose_place(:layers_not_first)
+    :species(species) => @list_species(species)
     :transect(name, length) => @start_transect(name, length)
     _ if @sections.is_empty() => @lose_place(:no_transect_yet)
     :plants(point, layer, species) => @note_plants(point, layer, species)
@@ -166,6 +168,26 @@ fn Draft.declare_layers(edit self, layers: Names) {
     invariant if layers[..at].all_distinct(name => name.key) { has_layers(self, layers[..at]) }
 
     if @layers.put(layer.key, layer.text) is not none { @refuse(:repeated_layer(layer.text)) }
+  }
+}
+
+fn Draft.list_species(edit self, species: Names) {
+  proved require @layers_line is not none
+  claim is_handled(old self, self, :species(species))
+
+  if not @sections.is_empty() { return @lose_place(:species_too_late) }
+  for at, name in species {
+    invariant (old @mistakes).is_prefix_of(@mistakes)
+    invariant adds_spellings(old @species, @species, species[..at])
+    invariant adds_to_list(old @listed_on, @listed_on, species[..at], @line)
+    invariant (@mistakes.size == (old @mistakes).size) == are_new(old @listed_on, species[..at])
+
+    _ = @species.get_or_insert(name.key, name.text)
+    if @listed_on.get(name.key) is some(first_line) {
+      @refuse(:repeated_species(name.text, first_line))
+    } else {
+      @listed_on[name.key] = @line
+    }
   }
 }
 

@@ -117,7 +117,39 @@ test "layers and transects are declared once, before they're used" {
 test "a misspelled heading doesn't make duplicates of the next transect's entries" {
   expect complaints([layers, heading, "1 ground: a", "transcet B: 2 points", "1 ground: a", "2.5"])
     == [
-      `line 4: expected "layers:", "transect" or a point's number`,
+      `line 4: expected "layers:", "species:", "transect" or a point's number`,
       "line 6: a point's number is a whole number, from 1 to the transect's last",
     ]
+}
+
+test "a species is listed only once, on one line or two" {
+  expect complaints([
+    layers,
+    "species: Poa annua, Festuca ovina",
+    "species: poa annua",
+    "species: Ivy, POA ANNUA, ivy",
+    "transect A: 1 point",
+    "1 ground: Poa annua",
+    "1 empty",
+  ])
+    == [
+      `line 3: "poa annua" was already listed on line 2`,
+      `line 4: "POA ANNUA" was already listed on line 2`,
+      `line 4: "ivy" was already listed on line 4`,
+      "line 7: point 1 was already recorded as vegetated on line 6",
+    ]
+}
+
+test "the species are listed after the layers, and before the first transect" {
+  expect complaints(["species: Poa annua", layers, heading])
+    == [`line 1: declare the layers first, as in "layers: ground, shrub, canopy"`]
+  expect complaints([
+    "layers: ground",
+    "species: Poa annua",
+    "transect A: 1 point",
+    "1 ground: Poa annua",
+    "species: Festuca ovina",
+    "transect B: 1 point",
+    "1 ground: Festuca ovina",
+  ]) == ["line 5: list the species before the first transect"]
 }

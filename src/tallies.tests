@@ -52,7 +52,7 @@ pub table Aside | text: Str {
 
 // Lines that can't be read, and the message for each.
 pub table Garble     | text: Str              | message: Str {
-  misspelled_heading | "transcet B: 2 points" | `expected "layers:", "transect" or a point's number`
+  misspelled_heading | "transcet B: 2 points" | `expected "layers:", "species:", "transect" or a point's number`
   fraction           | "1.5 empty"            | "a point's number is a whole number, from 1 to the transect's last"
   trailing_comma     | "1 ground: ash,"       | "a name is missing, or has no letter or digit in it"
   lone_return        | "# a\r1 empty"         | "the line has a control character in it"
@@ -66,6 +66,7 @@ pub type Line =
   | aside(Aside)
   | garbled(Garble)
   | layers(Layers)
+  | species(Names)
   | heading(site: Typed<Site>, length: Int)
   | plants(point: Int, layer: Typed<Layer>, species: Names)
   | mark(point: Int, Mark)
@@ -79,6 +80,8 @@ fn line_text(line: Line, style: Style) -> Text {
     :garbled(garble) => garble.text
     :layers(layers) =>
       "{keyword("layers", style)}{colon(style)}{listed(layers.map(layer_text), style)}"
+    :species(species) =>
+      "{keyword("species", style)}{colon(style)}{listed(species.map(species_text), style)}"
     :heading(site, length) => "{keyword("transect", style)} {site_text(site)}{colon(style)}{length} {keyword("points", style)}"
     :plants(point, layer, species) =>
       "{point} {layer_text(layer)}{colon(style)}{listed(species.map(species_text), style)}"
@@ -120,7 +123,7 @@ pub fn type_out(lines: [Line], styles: [Style]) -> Text {
 }
 
 // What a botanist found. Any of these can be written down as a tally that has no mistakes.
-pub data Fieldwork { layers: Layers, walks: Walks, asides: Asides, seed: u8 }
+pub data Fieldwork { layers: Layers, list: Names?, walks: Walks, asides: Asides, seed: u8 }
 pub data Walk { spelling: Spelling, visits: Visits }
 pub type Visit = skipped | surveyed(Sightings)
 pub data Sighting { layer: u8, spelling: Spelling, species: Names }
@@ -145,9 +148,26 @@ pub fn sound_tally(work: Fieldwork) -> List<Line> {
     lines.append(records)
   }
 
+  if work.list is some(list) { add_list(edit lines, list, edit rng) }
   for aside in work.asides { lines.insert(rng.below(lines.size + 1), :aside(aside)) }
   lines
 }
+
+// Lists the `extra` species and every one that was noted, once each, on any number of lines.
+fn add_list(edit lines: List<Line>, extra: Names, edit rng: random.Rng) {
+  var names: List<Typed<Species>> = extra, seen = Set<Species>()
+  for line in lines {
+    if line is :plants(_, _, noted) { names.extend(noted) }
+  }
+
+  names.retain(typed => seen.add(typed.name))
+  rng.shuffle(edit names)
+  for part in names.chunks(1 + rng.below(4)) {
+    lines.insert(after_layers(lines), :species(copy part))
+  }
+}
+
+fn after_layers(lines: [Line]) -> Int { (lines.find_where(line => line is :layers(_)) else -1) + 1 }
 
 // The lines that record a point. A species that repeats an earlier one in its layer is left out.
 fn visit_lines(point: Int, visit: Visit, layers: [Typed<Layer>]) -> List<Line> {
@@ -180,6 +200,8 @@ pub type Slip =
   | note_again(Typed<Layer>, Names)
   | add_heading(Typed<Site>)
   | change_layers(Layers)
+  | list_more(Names)
+  | list_anywhere(Names)
 
 type Number = Int where 0 <= it <= 21
 
@@ -207,6 +229,8 @@ pub fn make_slip(edit lines: List<Line>, slip: Slip, edit rng: random.Rng) {
     :add_heading(site) => lines.insert(elsewhere, :heading(site, 1))
     :change_layers(layers) =>
       lines[lines.find_where(line => line is :layers(_)) else at] = :layers(layers)
+    :list_more(names) => lines.insert(after_layers(lines), :species(names))
+    :list_anywhere(names) => lines.insert(elsewhere, :species(names))
   }
 }
 
