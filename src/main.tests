@@ -143,6 +143,23 @@ test "a listed species is spelled as the list does, and has a row only where it 
   })
 }
 
+test "with a list, another spelling doesn't hide a duplicate" with scenarios {
+  input = """
+    layers: shrub
+    species: Salix × rubens
+    transect Bank: 2 points
+    1 shrub: Salix × rubens
+    1 shrub: Salix x rubens
+    2 empty
+    """
+  with_tool(() => {
+    expect run_command("", input: input) == CommandResult {
+      exit_code: 1,
+      stderr: "tally: line 5: \"Salix x rubens\" isn't one of the listed species\n",
+    }
+  })
+}
+
 test "no input, a missing file and help" with scenarios {
   with_tool(() => {
     expect run_command("")

@@ -153,3 +153,54 @@ test "the species are listed after the layers, and before the first transect" {
     "1 ground: Festuca ovina",
   ]) == ["line 5: list the species before the first transect"]
 }
+
+test "one run shows every entry that's off the list" {
+  expect complaints([
+    "layers: ground",
+    "species: Festuca ovina",
+    "transect A: 1 point",
+    "1 ground: Festuca ovna",
+    "transect B: 2 points",
+    "1 ground: Festuca ovina",
+    "2 ground: Festuca ovina, litter",
+  ])
+    == [
+      `line 4: "Festuca ovna" isn't one of the listed species`,
+      `line 7: "litter" isn't one of the listed species`,
+    ]
+}
+
+test "a duplicate is named with both of its lines, whether it's on the list or not" {
+  expect complaints([
+    "layers: ground",
+    "species: Festuca ovina, Poa annua",
+    heading,
+    "1 ground: n/a",
+    "2 ground: Poa annua",
+    "2 ground: poa annua",
+    "1 ground: N/A",
+  ])
+    == [
+      `line 4: "n/a" isn't one of the listed species`,
+      `line 6: duplicate: "poa annua" in layer "ground" at point 2 was already noted on line 5`,
+      `line 7: "N/A" isn't one of the listed species`,
+      `line 7: duplicate: "N/A" in layer "ground" at point 1 was already noted on line 4`,
+    ]
+}
+
+test "a line that's refused for its layer or its point gets no message about the list" {
+  expect complaints([
+    layers,
+    "species: Ivy",
+    heading,
+    "1 canopy: Oak",
+    "3 ground: Oak",
+    "2 empty",
+    "2 ground: Oak",
+  ])
+    == [
+      `line 4: "canopy" isn't one of the declared layers`,
+      "line 5: there's no point 3: this transect's points run from 1 to 2",
+      "line 7: point 2 was already recorded as empty on line 6",
+    ]
+}
