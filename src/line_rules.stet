@@ -22,6 +22,7 @@ spec fn is_handled(before: Draft, after: Draft, line: Line) -> Bool {
     and keeps_refusals(before, after, line)
     and after.has_lost_place == (before.has_lost_place or is_misplaced(before, line))
     and (if point_of(line) is not none { keeps_entries(before.sections, after.sections) })
+    and keeps_list(before, after, line)
     and if fits(before, line) {
       records_entries(before, after, line) and records_names(before, after, line)
     }
@@ -48,6 +49,15 @@ spec fn keeps_entries(before: [Section], after: [Section]) -> Bool {
   }
 }
 
+// Only the list's own lines add to it, so a slip is still off the list the next time it's typed.
+spec fn keeps_list(before: Draft, after: Draft, line: Line) -> Bool {
+  if line is :species(species) and not is_misplaced(before, line) {
+    adds_to_list(before.listed_on, after.listed_on, species, after.line)
+  } else {
+    identical(after.listed_on, before.listed_on)
+  }
+}
+
 // Whether a line can come next.
 spec fn fits(draft: Draft, line: Line) -> Bool {
   match line {
@@ -63,12 +73,17 @@ spec fn fits(draft: Draft, line: Line) -> Bool {
     :plants(point, layer, species) => draft.sections.last() is some(section)
       and draft.layers.has(layer.key)
       and takes_plants(section.transect, point)
+      and not species.any(name => is_off_list(draft, name))
       and every at in 0..species.size { not is_repeat(section.transect, point, layer, species, at) }
   }
 }
 
 spec fn are_new(listed_on: Map<Text, Int>, species: [Name]) -> Bool {
   species.all_distinct(name => name.key) and every name in species { not listed_on.has(name.key) }
+}
+
+spec fn is_off_list(draft: Draft, name: Name) -> Bool {
+  not draft.listed_on.is_empty() and not draft.listed_on.has(name.key)
 }
 
 spec fn takes_plants(transect: Transect, point: Int) -> Bool {
@@ -106,9 +121,10 @@ spec fn keeps_refusals(before: Draft, after: Draft, line: Line) -> Bool {
     :plants(point, _, _) if not takes_plants(transect, point) =>
       keeps_point_refusal(transect, after, point)
     :plants(point, layer, species) => every at, name in species {
-      if is_repeat(transect, point, layer, species, at) {
-        has_mistake(after, duplicate(transect, point, layer, name, after.line))
-      }
+      (if is_off_list(before, name) { has_mistake(after, :unlisted_species(name.text)) })
+        and if is_repeat(transect, point, layer, species, at) {
+          has_mistake(after, duplicate(transect, point, layer, name, after.line))
+        }
     }
   }
 }
@@ -197,11 +213,6 @@ spec fn records_names(before: Draft, after: Draft, line: Line) -> Bool {
       adds_spellings(before.species, after.species, species)
     } else {
       identical(after.species, before.species)
-    })
-    and (if line is :species(species) {
-      adds_to_list(before.listed_on, after.listed_on, species, after.line)
-    } else {
-      identical(after.listed_on, before.listed_on)
     })
     and every key: Text {
       after.heading_lines.has(key)

@@ -12,6 +12,7 @@ pub type Problem =
   | unknown_layer(layer: Text)
   | species_too_late
   | repeated_species(species: Text, first_line: Int)
+  | unlisted_species(species: Text)
   | no_transect_yet
   | repeated_transect(name: Text, first_line: Int)
   | no_such_point(point: Int, length: Int)
@@ -37,6 +38,7 @@ pub fn Mistake.message(self) -> Text {
     :species_too_late => "list the species before the first transect"
     :repeated_species(species, first_line) =>
       "\"{species}\" was already listed on line {first_line}"
+    :unlisted_species(species) => "\"{species}\" isn't one of the listed species"
     :no_transect_yet => "start a transect before its points, as in \"transect North: 50 points\""
     :repeated_transect(name, first_line) =>
       "transect \"{name}\" was already started on line {first_line}"

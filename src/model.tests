@@ -92,7 +92,13 @@ fn expected_report(lines: [Line]) -> Text {
 data Fact { line: Int, point: Int, status: Text, plant: (Layer, Species)? = none }
 
 // The complaints about line `number`, which records a point. What it gets right joins the facts.
-fn record_problems(line: Line, number: Int, length: Int, edit facts: List<Fact>) -> List<Text> {
+fn record_problems(
+  line: Line,
+  number: Int,
+  length: Int,
+  listed: [(Species, Int)],
+  edit facts: List<Fact>,
+) -> List<Text> {
   (:plants(point, _, _) | :mark(point, _)) = line else panic("it records a point")
   if point < 1 or point > length {
     return ["there's no point {point}: this transect's points run from 1 to {length}"]
@@ -107,6 +113,10 @@ fn record_problems(line: Line, number: Int, length: Int, edit facts: List<Fact>)
   if line is :mark(_, mark) { facts.push(Fact { line: number, point, status: mark.name }) }
   if line is :plants(_, layer, names) {
     for typed in names {
+      if not listed.is_empty() and listed.all(((species, _)) => species != typed.name) {
+        problems.push("\"{species_text(typed)}\" isn't one of the listed species")
+      }
+
       plant = (layer.name, typed.name)
       if facts.first_where(fact => fact.point == point and fact.plant == plant) is some(first) {
         entry = "\"{species_text(typed)}\" in layer \"{layer_text(layer)}\" at point {point}"
@@ -177,7 +187,7 @@ fn line_mistakes(lines: [Line]) -> List<Text> {
         :plants(_, layer, _) if not declared.has(layer.name) =>
           problems.push("\"{layer_text(layer)}\" isn't one of the declared layers")
         :plants(_, _, _) | :mark(_, _) =>
-          problems = record_problems(line, at + 1, length, edit facts)
+          problems = record_problems(line, at + 1, length, listed, edit facts)
       }
     }
 
@@ -294,6 +304,7 @@ test "every three lines under a heading get the model's outcome" with scenarios 
   world = small_world()
   start: List<Line> = [
     :layers([Typed { name: :ground }, Typed { name: :shrub }]),
+    each(Line.aside(:blank), Line.species([Typed { name: :ash }])),
     :heading(Typed { name: :ridge }, 2),
   ]
   lines = start + [each(world), each(world), each(world)]

@@ -10,6 +10,9 @@ pub type Reader { draft: Draft, pub readonly lines: ProofOnly<List<Line>> }
     every line in @lines { lists_each_once(line) }
   }
 
+  claim if @draft.mistakes.is_empty() { has_list_of(@draft, @lines) }
+  claim if @draft.mistakes.is_empty() { keeps_to_list(@lines) }
+
 pub fn Reader.new() -> Reader {
   claim result.lines.is_empty()
 
@@ -68,6 +71,14 @@ pub fn Reader.finish(take self) -> Survey {
     }
   }
 
+  // With a list, no entry is off it. The report can name only its species, and spells them its way.
+  claim if succeeds { keeps_to_list(lines) }
+  claim if succeeds and has_list(lines) {
+    every key, _ in result.species { is_listed(lines, key) }
+  }
+
+  claim if succeeds { spells_as_listed(result.species, lines) }
+
   @draft.finish()
 }
 
@@ -78,6 +89,43 @@ spec fn read_or_blank(bytes: [u8]) -> Line {
 
 spec fn lists_each_once(line: Line) -> Bool {
   if line is :plants(_, _, species) { species.all_distinct(name => name.key) }
+}
+
+spec fn has_list(lines: [Line]) -> Bool {
+  any line in lines { line is :species(_) }
+}
+
+spec fn is_listed(lines: [Line], key: Str) -> Bool {
+  any line in lines {
+    line is :species(species) and any name in species { name.key == key }
+  }
+}
+
+spec fn keeps_to_list(lines: [Line]) -> Bool {
+  every line in lines {
+    if has_list(lines) and line is :plants(_, _, species) {
+      every name in species { is_listed(lines, name.key) }
+    }
+  }
+}
+
+spec fn spells_as_listed(spellings: Map<Text, Text>, lines: [Line]) -> Bool {
+  every line in lines {
+    if line is :species(species) {
+      every name in species { spellings.get(name.key) == name.text }
+    }
+  }
+}
+
+// Whether the draft's list is just what the lines say. Until a transect starts, or if there's a
+// list, no species comes from anywhere else.
+spec fn has_list_of(draft: Draft, lines: [Line]) -> Bool {
+  draft.listed_on.is_empty() != has_list(lines)
+    and (every key: Text { draft.listed_on.has(key) == is_listed(lines, key) })
+    and spells_as_listed(draft.species, lines)
+    and if draft.sections.is_empty() or has_list(lines) {
+      every key: Text { draft.species.has(key) == draft.listed_on.has(key) }
+    }
 }
 
 spec fn point_of(line: Line) -> Int? {
