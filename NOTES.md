@@ -1,13 +1,7 @@
 # Notes
 
 ## Open questions
-- **Should a tally list its species first, as it does its layers?** Today any text with a letter or a
-  digit is a species, and only the report's rows show a slip. A list would catch all of these, but
-  every tally would need one:
-  - `1 ground: bare`, `n/a` or `0` is a plant, so the point counts as vegetated.
-  - `Poa annua L., 1753` is two species, and `Poa` and `Carex` with only a tab between them are one.
-  - `Salix x rubens` isn't `Salix × rubens`, `ΒΑΤΟΣ` isn't `βάτος`, `ｽｽｷ` isn't `ススキ`, and `Carex`
-    with a Cyrillic `С` isn't `Carex`. So a duplicate that's typed both ways is accepted.
+None.
 
 ## Rules that must always hold
 1. A species' cover in a layer is the percentage of the transect's surveyed points where it was
@@ -18,12 +12,14 @@
    named. The same species in another layer, or at another point, is welcome.
 5. Every point is exactly one of vegetated, empty and skipped, and the program never guesses which.
 6. A tally with a mistake in it gives no figures at all.
+7. If a tally has a species list, nothing that's off the list is ever counted. It gets a mistake that
+   gives its line, and there are no figures.
 
 ## Other rules
 - A tally is UTF-8, with LF or CR LF line endings. Control characters other than tabs are refused,
   and so are the invisible marks that set the direction of text, even in a comment.
 - Two names are the same if they differ only in case, spacing, invisible characters or how an accent,
-  a dash or a quote was typed. Any other difference, such as a misspelling, makes another species.
+  a dash or a quote was typed. Any other difference, such as a misspelling, makes another name.
 - A space counts only between two words or two numbers. So `Salix ×rubens` is `Salix × rubens` and
   `sp2` is `sp 2`, but `blue bell` isn't `bluebell`, and `Plot 1 12` isn't `Plot 11 2`.
 - `i` and the dotless `ı` are one letter, since `I` is the capital of both.
@@ -39,6 +35,9 @@
 - `species:` lines stand after the `layers:` line and before the first transect, and are out of place
   anywhere else. Each has at least one name. A species that's listed again, on one line or two, is a
   mistake that gives the line where it was first listed.
+- An entry that's off the list is quoted as it was typed, with its spaces tidied, and checking goes on.
+  If it's a duplicate too, it gets both messages. A line that's refused for its layer or its point
+  gets no message about the list.
 - Two transects can't share a name, and nor can two layers. A tally needs at least one transect.
 - A point that's never mentioned is refused. That's why a transect says how many points it has.
 - A point is skipped as a whole, never in one layer. So every layer of a transect has the same number
@@ -50,5 +49,6 @@
 - Cover has one decimal place, and a tie rounds up. A cover below 0.05% shows as 0.0%, beside its hits.
 - A total is the exact sum, rounded once. So three species at 33.3% each total 100.0%, and not 99.9%.
 - A transect whose points were all skipped is reported as having unknown cover, and not as 0%.
-- After a line that can't be read or is out of place, only the notation of later lines is checked.
-  Unrecorded points are reported once there are no other mistakes.
+- After a line that can't be read or is out of place, only the notation of later lines is checked, so
+  their duplicates and unlisted species wait for the next run. Unrecorded points are reported once
+  there are no other mistakes.

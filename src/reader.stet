@@ -33,6 +33,7 @@ pub fn Reader.add_line(edit self, bytes: [u8]) {
   @draft.add_line(bytes)
   proof if @draft.mistakes.is_empty() {
     transcript_grows(before, @draft, @lines, read_or_blank(bytes))
+    list_grows(before, @draft, @lines, read_or_blank(bytes))
   }
 
   @lines = proof_only(@lines + [read_or_blank(bytes)])
@@ -205,6 +206,34 @@ proof fn transcript_grows(before: Draft, after: Draft, lines: [Line], line: Line
       entered_on(before.sections[before.sections.size - 1].transect, entry) is none
     }
   }
+}
+
+proof fn list_grows(before: Draft, after: Draft, lines: [Line], line: Line) {
+  require has_list_of(before, lines), keeps_to_list(lines), fits(before, line)
+  require has_every_entry(before.sections, lines)
+  require keeps_list(before, after, line), records_names(before, after, line)
+  require after.sections.size >= before.sections.size
+  claim has_list_of(after, lines + [line])
+  claim keeps_to_list(lines + [line])
+
+  spec longer = lines + [line]
+  prove has_list(longer) == (has_list(lines) or line is :species(_))
+  prove every key: Text {
+    is_listed(longer, key) == (is_listed(lines, key) or is_listed([line], key))
+  }
+
+  if line is :species(species) {
+    // No transect has started, so no entry has got in ahead of the list.
+    prove every earlier in lines {
+      if earlier is :plants(_, _, _) { says(earlier, first_entry(earlier)) }
+    }
+
+    prove every earlier in lines { earlier is not :plants(_, _, _) }
+    prove after.listed_on.has(species[0].key)
+    prove every name in species { after.species.get(name.key) == name.text }
+  }
+
+  prove spells_as_listed(after.species, lines)
 }
 
 // A transect has each entry from just one line, and a point has just one status.

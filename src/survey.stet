@@ -252,12 +252,21 @@ fn Draft.note_plants(edit self, point: Int, layer: Name, species: Names) {
 
     invariant adds_spellings(old @species, @species, species[..at])
 
-    // Each repeat so far is a mistake, and nothing else is.
-    invariant (@mistakes.size == (old @mistakes).size)
-      == every done in 0..at { not is_repeat(before, point, layer, species, done) }
+    // Each repeat so far is a mistake, as is each name that's off the list, and nothing else is.
+    invariant (@mistakes.size == (old @mistakes).size) == every done in 0..at {
+      not is_repeat(before, point, layer, species, done)
+        and not is_off_list(old self, species[done])
+    }
+
     invariant every done in 0..at {
       if is_repeat(before, point, layer, species, done) {
         has_mistake(self, duplicate(before, point, layer, species[done], @line))
+      }
+    }
+
+    invariant every done in 0..at {
+      if is_off_list(old self, species[done]) {
+        has_mistake(self, :unlisted_species(species[done].text))
       }
     }
 
@@ -265,15 +274,25 @@ fn Draft.note_plants(edit self, point: Int, layer: Name, species: Names) {
     edit section = @sections.last() else panic("a transect has been started")
     length = section.transect.length
     plant = Plant { layer: layer.key, species: name.key }
+    var already_noted_on: Int? = none
     section.transect.note(point, plant, @line) catch refusal {
       match refusal {
-        :duplicate(first_line) => @refuse(:duplicate(point, layer.text, name.text, first_line))
+        :duplicate(first_line) => already_noted_on = first_line
 
         // These are about the point, so once is enough for the line.
         :no_such_point => return @refuse(:no_such_point(point, length))
         :already_marked(earlier, first_line) =>
           return @refuse(:already_marked(point, earlier, first_line))
       }
+    }
+
+    // A name that's off the list was noted all the same, so that its duplicate is found too.
+    if not @listed_on.is_empty() and not @listed_on.has(name.key) {
+      @refuse(:unlisted_species(name.text))
+    }
+
+    if already_noted_on is some(first_line) {
+      @refuse(:duplicate(point, layer.text, name.text, first_line))
     }
   }
 }
