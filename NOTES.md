@@ -14,6 +14,7 @@ None.
 6. A tally with a mistake in it gives no figures at all.
 7. If a tally has a species list, nothing that's off the list is ever counted. It gets a mistake that
    gives its line, and there are no figures.
+8. Adding a list that names each of an accepted tally's species once changes no figure.
 
 ## Other rules
 - A tally is UTF-8, with LF or CR LF line endings. Control characters other than tabs are refused,

@@ -3,7 +3,7 @@ import random
 import server/scenarios { CommandResult, run_command }
 import ./main
 import ./tallies {
-  Fieldwork, Layer, Line, Slip, Species, Style, Typed, layer_text, site_text, species_text,
+  Fieldwork, Layer, Line, Names, Slip, Species, Style, Typed, layer_text, site_text, species_text,
 }
 
 type Styles = List<Style> where it.size <= 3
@@ -251,6 +251,31 @@ fn expect_outcome(input: Str, expected: CommandResult) {
 test "the report matches the model" (work: Fieldwork, styles: Styles) with scenarios {
   lines = tallies.sound_tally(work)
   expect_outcome(tallies.type_out(lines, styles), CommandResult { stdout: expected_report(lines) })
+}
+
+// Gives each species its plain spelling, wherever the report has it.
+fn with_plain_names(report: Str) -> Text {
+  var text = with_bars(report)
+  for name in Species.all {
+    for spelling in tallies.Spelling.all {
+      text = text.replace("|{species_text(Typed { name, spelling })}|", "|{name.title}|")
+    }
+  }
+
+  text
+}
+
+// This compares two runs of the command, so it shares no mistake with the model.
+test "adding a list changes no figure, and moves no row" (work: Fieldwork, extra: Names)
+    with scenarios {
+  var lines = tallies.sound_tally(Fieldwork { ..work, list: none }), rng = random.new(work.seed)
+  scenarios.run(main.main, autostart: false, () => {
+    unlisted = run_command("", input: tallies.type_out(lines, []))
+    tallies.add_list(edit lines, extra, edit rng)
+    listed = run_command("", input: tallies.type_out(lines, []))
+    expect unlisted.exit_code == 0 and listed.exit_code == 0
+    expect with_plain_names(listed.stdout) == with_plain_names(unlisted.stdout)
+  })
 }
 
 test "repeating any entry is refused, with both lines" (work: Fieldwork, choice: u16)

@@ -154,7 +154,7 @@ pub fn sound_tally(work: Fieldwork) -> List<Line> {
 }
 
 // Lists the `extra` species and every one that was noted, once each, on any number of lines.
-fn add_list(edit lines: List<Line>, extra: Names, edit rng: random.Rng) {
+pub fn add_list(edit lines: List<Line>, extra: Names, edit rng: random.Rng) {
   var names: List<Typed<Species>> = extra, seen = Set<Species>()
   for line in lines {
     if line is :plants(_, _, noted) { names.extend(noted) }

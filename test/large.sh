@@ -18,6 +18,24 @@ grep -qx 'ground  *Poa  *100,000  *66\.7%' out
 grep -qx 'ground  *(total)  *200,000  *133\.3%' out
 [ "$(grep -c 'Carex sp\. [0-9]*  *2  *0\.0%$' out)" -eq 50000 ]
 
+# A list of all the species, half on one line and half on lines of their own, changes nothing.
+awk '{ print }
+NR == 1 {
+  printf "species: Poa"
+  for (n = 0; n < 25000; n++) printf ", Carex sp. %d", n
+  print ""
+  for (n = 25000; n < 50000; n++) print "species: Carex sp. " n
+}' in > listed
+"$PROGRAM" listed > listed_out
+cmp out listed_out
+
+# The last of them is refused if it's left off.
+code=0
+grep -vx 'species: Carex sp\. 49999' listed | "$PROGRAM" > out 2> err || code=$?
+[ "$code" -eq 1 ]
+[ ! -s out ]
+printf 'tally: line %d: "Carex sp. 49999" isn'\''t one of the listed species\n' 225000 225001 | cmp - err
+
 # A duplicate is found however far it is from the first entry.
 echo '2 ground: Poa' >> in
 code=0
