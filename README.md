@@ -28,6 +28,7 @@ its reader went away, as `head` does).
 | Line | Meaning |
 |-|-|
 | `layers: A, B` | Declares the layers, once, before any transect. |
+| `species: A, B` | Lists the species, on any number of lines between the layers and the first transect. Optional. |
 | `transect NAME: N points` | Starts a transect, whose points are numbered from 1 to N. |
 | `POINT LAYER: SPECIES, SPECIES` | These touched the point in that layer. Leave out a layer where nothing did. |
 | `POINT empty` | Nothing grew in any layer. The point counts as surveyed. |
@@ -35,12 +36,36 @@ its reader went away, as `head` does).
 | `# text` | A comment, on a line of its own. |
 
 Every point has to be recorded, in any order. Case and extra spaces don't matter. Put a plain `,`
-between names. Any other spelling of a species counts as another species, so look over the report's
-rows for slips. NOTES.md says just when two spellings are one name.
+between names. NOTES.md says just when two spellings are one name. A remark goes in a comment:
+`4 ground: skipped (flooded)` is refused, as is any species or layer whose first word is `skipped`
+or `empty`.
 
 A tally has no end line, so a file that's cut short can go unnoticed. It's refused only if what's
 left has a mistake, such as an unrecorded point. Whole transects, or the last point's last entries,
 can be lost without warning.
+
+## List your species
+**Without a list, any name is a species.** A typo such as `Festuca ovna`, another spelling such as
+`Salix x rubens` for `Salix × rubens`, and a remark such as `n/a` or `bare` each count as a plant of
+their own. That can hide a duplicate and distort the figures, and only the report's rows show it. So
+it's best to list the species:
+
+    layers: ground, shrub
+    species: Festuca ovina, Thymus praecox
+    species: Salix × rubens
+
+    transect Bank: 2 points
+    1 shrub: Salix × rubens
+    1 shrub: Salix x rubens
+    2 empty
+
+Together the lines make one list, for every layer and transect. Each entry that isn't on it is a
+mistake:
+
+    tally: line 7: "Salix x rubens" isn't one of the listed species
+
+The report spells a species as the list does, and gives it a row only where it was noted. So one
+checklist can serve for many tallies.
 
 ## The report
     Transect North ridge: 5 points surveyed (including 1 empty), 1 skipped
@@ -67,10 +92,14 @@ begins, and which spellings are one name.
 - In an accepted tally, each transect has every entry under its heading, and no other.
 - No accepted tally notes a species twice in one layer at one point, on one line or on two. Each of
   its points is recorded, as just one of vegetated, empty and skipped.
+- If an accepted tally has a list of species, every entry is on it. The report names no other
+  species, and spells each as the list does.
 - A line that can't be read is a mistake. Until such a line, or one that's out of place, each
   duplicate of a recorded entry is a mistake that gives both lines. So is marking a point that's
-  already recorded, or noting a plant at an empty or skipped one. An undeclared layer or a point out
-  of range is a mistake too, and is named in place of any others on its line.
+  already recorded, or noting a plant at an empty or skipped one. Each entry that's off the list is a
+  mistake that gives its line and its name, and listing a species twice is a mistake too. So is an
+  undeclared layer or a point out of range. A line that's refused for its layer or its point may get
+  only that mistake.
 - A line that breaks no rule gets no mistake, so a species may recur in another layer, point or
   transect. A tally with no mistakes, at least one transect and no point left out is accepted.
 - A mistake is never dropped. Once the input has been read, each one's message is sent to standard
@@ -92,14 +121,16 @@ catch a later slip, but it's the tests that say that the layout is right.
 
 **Only tested:**
 - Splitting the input into lines, and handing each one over.
-- Reading the notation, and telling when two spellings are one name.
+- Reading the notation, refusing remarks such as `skipped (flooded)`, and telling when two spellings
+  are one name.
+- That adding a list of an accepted tally's species changes no figure.
 - Lining up the table's columns, which a library does.
 - The wording and order of the messages, and which one a misplaced line or a repeated name gets.
 - In a tally that's refused anyway, what a line with a mistake adds for later ones to clash with.
 
 The tests compare the command's report, messages and exit code with an independent model. They draw
-tallies with several transects, varied spellings, comments and slips anywhere, and try every three
-lines from a small set. A script runs a tally of 200,000 points.
+tallies with several transects, varied spellings, lists, comments and slips anywhere, and try every
+three lines from a small set. A script runs a tally of 200,000 points, with and without a list.
 
 **Checked at run time:** overflow of the counts, and a few lookups and assumptions in the program.
 If one failed, it would stop without a report. That isn't proved impossible, though damaged input is

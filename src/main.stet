@@ -9,6 +9,7 @@ import ./survey { Reader, Rejected, Survey }
 // Prints each species' cover, by transect and layer, from a tally such as this:
 //
 //     layers: ground, shrub, canopy
+//     species: Festuca ovina, Calluna vulgaris
 //     transect North ridge: 3 points
 //     1 ground: Festuca ovina, Calluna vulgaris
 //     1 shrub: Calluna vulgaris
@@ -16,6 +17,7 @@ import ./survey { Reader, Rejected, Survey }
 //     3 skipped
 //
 // Empty points count as surveyed, and skipped points don't.
+// The list of species is optional, but without it a typo counts as another species.
 data Options {
   file: cli.FileOrDash?,  // the tally, or standard input if it's - or left out
 }
