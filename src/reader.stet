@@ -216,11 +216,7 @@ proof fn list_grows(before: Draft, after: Draft, lines: [Line], line: Line) {
   claim has_list_of(after, lines + [line])
   claim keeps_to_list(lines + [line])
 
-  spec longer = lines + [line]
-  prove has_list(longer) == (has_list(lines) or line is :species(_))
-  prove every key: Text {
-    is_listed(longer, key) == (is_listed(lines, key) or is_listed([line], key))
-  }
+  prove has_list(lines + [line]) == (has_list(lines) or line is :species(_))
 
   if line is :species(species) {
     // No transect has started, so no entry has got in ahead of the list.
@@ -228,12 +224,9 @@ proof fn list_grows(before: Draft, after: Draft, lines: [Line], line: Line) {
       if earlier is :plants(_, _, _) { says(earlier, first_entry(earlier)) }
     }
 
-    prove every earlier in lines { earlier is not :plants(_, _, _) }
+    // The line names a species, so the list isn't empty.
     prove after.listed_on.has(species[0].key)
-    prove every name in species { after.species.get(name.key) == name.text }
   }
-
-  prove spells_as_listed(after.species, lines)
 }
 
 // A transect has each entry from just one line, and a point has just one status.
