@@ -15,6 +15,10 @@ None.
 7. If a tally has a species list, nothing that's off the list is ever counted. It gets a mistake that
    gives its line, and there are no figures.
 8. Adding a list that names each of an accepted tally's species once changes no figure.
+9. In the site summary, every surveyed transect weighs the same in each mean, even one where the
+   species is absent or every point is empty. A wholly skipped one changes no row.
+10. No point counts twice for a species or for `(any plant)`, so those never exceed 100%. The summary's
+    totals are never capped either.
 
 ## Other rules
 - A tally is UTF-8, with LF or CR LF line endings. Control characters other than tabs are refused,
@@ -27,7 +31,8 @@ None.
 - A layer is shown as it was declared. A species is shown as the list spells it, or with no list, as
   it was first spelled in the tally. A listed species gets a row only where it was noted.
 - A name needs a letter or a digit. A species or a layer can't have `,`, `:`, `;` or `#` in it, or be
-  called `(total)`, which would print as a second total.
+  called `(total)`, `(any plant)` or `(any layer)`, with or without `--site`. The message gives the
+  label as the report spells it, however it was typed. A transect may have any of these names.
 - A species or a layer is refused if its first run of letters is `empty` or `skipped`, in any case, as
   in `(skipped)` or `Empty - bare peat`. An accent counts as part of its letter. `none` is refused only
   as a whole name, since `None-so-pretty` is a plant. A transect may have any of these names.
@@ -49,6 +54,10 @@ None.
   then by name, ignoring case. Accented letters come after `z`.
 - Cover has one decimal place, and a tie rounds up. A cover below 0.05% shows as 0.0%, beside its hits.
 - A total is the exact sum, rounded once. So three species at 33.3% each total 100.0%, and not 99.9%.
+- The summary's figures are worked from the exact covers and rounded once, however many transects there
+  are and however their lengths differ. Its species go by exact mean, so two that show the same mean
+  may not be in the order of their names.
+- The summary has an `(any layer)` block if two or more layers are declared, even if only one was used.
 - A transect whose points were all skipped is reported as having unknown cover, and not as 0%.
 - After a line that can't be read or is out of place, only the notation of later lines is checked, so
   their duplicates and unlisted species wait for the next run. Unrecorded points are reported once
