@@ -26,6 +26,8 @@ pub table Malformed | message: Str {
   other_list_mark   | "a name can't have any kind of comma, colon, semicolon or \"#\" in it: put a plain \",\" between names"
   reserved          | "\"empty\", \"skipped\" and \"none\" can't be names: leave out a layer where nothing grew, or mark the whole point, as in \"3 empty\""
   total_label       | "\"(total)\" can't be a name: leave out totals, since the report works them out"
+  any_plant_label   | "\"(any plant)\" can't be a name, since the site summary uses it"
+  any_layer_label   | "\"(any layer)\" can't be a name, since the site summary uses it"
 }
 
 // These are refused in a list, where a slip such as "Poa; Carex" or "Poa # grazed" would
@@ -52,6 +54,12 @@ const separators = Set.of(
 // one.
 pub const total_label = "(total)"
 const total_key: Text = Name.read(total_label)?.key else panic("it has letters")
+
+// The same goes for the site summary's own row and block.
+pub const any_plant_label = "(any plant)"
+pub const any_layer_label = "(any layer)"
+const any_plant_key: Text = Name.read(any_plant_label)?.key else panic("it has letters")
+const any_layer_key: Text = Name.read(any_layer_label)?.key else panic("it has letters")
 
 pub fn parse(bytes: [u8]) -> Line {
   typed = bytes.utf8() else fail Malformed.not_utf8
@@ -104,6 +112,8 @@ fn parse_name(text: Str) -> Name {
   name = Name.read(text) else fail Malformed.missing_name
   if is_remark(name) { fail Malformed.reserved }
   if name.key == total_key { fail Malformed.total_label }
+  if name.key == any_plant_key { fail Malformed.any_plant_label }
+  if name.key == any_layer_key { fail Malformed.any_layer_label }
   name
 }
 
