@@ -1,9 +1,10 @@
-// tally [FILE]
+// tally [--site] [FILE]
 //
-// Reads a plant survey's tally, and prints the cover in each layer of each transect.
+// Reads a plant survey's tally, and prints the cover in each layer of each transect or of the site.
 import cli
 import io
 import ./report
+import ./summary
 import ./survey { Reader, Rejected, Survey }
 
 // Prints each species' cover, by transect and layer, from a tally such as this:
@@ -20,6 +21,7 @@ import ./survey { Reader, Rejected, Survey }
 // The list of species is optional, but without it a typo counts as another species.
 data Options {
   file: cli.FileOrDash?,  // the tally, or standard input if it's - or left out
+  site: Bool,             // print one summary of the whole site, in place of the transects' reports
 }
 
 Options is cli.Cli { file as "FILE" }
@@ -59,10 +61,12 @@ fn explain(rejected: Rejected) {
   }
 }
 
-fn print_report(accepted: Survey) {
-  claim if succeeds { io.printed() == report.render(accepted).bytes }
+fn print_report(accepted: Survey, for_site: Bool) {
+  claim if succeeds and for_site { io.printed() == summary.render(accepted).bytes }
+  claim if succeeds and not for_site { io.printed() == report.render(accepted).bytes }
 
-  io.with_stdout(add => add(report.render(accepted)))
+  text = if for_site { summary.render(accepted) } else { report.render(accepted) }
+  io.with_stdout(add => add(text))
 }
 
 fn main() -> u8 {
@@ -78,7 +82,7 @@ fn main() -> u8 {
   claim after read_survey(_) failed Rejected(rejected) { explain(rejected) called and result == 1 }
 
   // An accepted tally's report is printed once, and the exit code is 0 only if all of it was.
-  claim before print_report(shown) {
+  claim before print_report(shown, _) {
     last read_survey returned accepted and identical(shown, accepted)
   }
 
@@ -100,7 +104,9 @@ fn main() -> u8 {
     }
   }
 
-  print_report(accepted) catch e { return io.report(3, "tally: the report is incomplete: {e}") }
+  print_report(accepted, options.site) catch e {
+    return io.report(3, "tally: the report is incomplete: {e}")
+  }
 
   0
 }

@@ -209,7 +209,7 @@ test "damaged input doesn't hang or crash the program" (position: u16, new_byte:
     var reader = Reader.new()
     for line in input.split('\n') { reader.add_line(line) }
     accepted = reader.finish() catch _ { return 0 }
-    report.render(accepted).size
+    report.render(accepted).size + summary.render(accepted).size
   })
 }
 

@@ -21,10 +21,15 @@ fn section_text(survey: Survey, section: Section) -> Text {
 fn heading(section: Section) -> Text {
   claim result == expected_heading(section)
 
-  surveyed = cover.count_surveyed(section.transect).with_noun("point")
-  empty = cover.count_points(section.transect, :empty).with_commas()
-  skipped = cover.count_points(section.transect, :skipped).with_commas()
-  "Transect {section.name}: {surveyed} surveyed (including {empty} empty), {skipped} skipped"
+  surveyed = cover.count_surveyed(section.transect)
+  empty = cover.count_points(section.transect, :empty)
+  skipped = cover.count_points(section.transect, :skipped)
+  "Transect {section.name}: {describe_points(surveyed, empty, skipped)}"
+}
+
+pub fn describe_points(surveyed: Int, empty: Int, skipped: Int) -> Text {
+  points = surveyed.with_noun("point")
+  "{points} surveyed (including {empty.with_commas()} empty), {skipped.with_commas()} skipped"
 }
 
 spec fn expected_heading(section: Section) -> [u8] {
@@ -43,6 +48,8 @@ spec fn expected_heading(section: Section) -> [u8] {
     + " skipped"
 }
 
+pub const unknown_cover = "No point was surveyed, so the cover is unknown.\n"
+
 const alignments: List<unicode.Align> = [:left, :left, :right, :right]
 
 fn cover_table(survey: Survey, transect: Transect) -> Text {
@@ -52,9 +59,7 @@ fn cover_table(survey: Survey, transect: Transect) -> Text {
     result == unicode.format_table(table_rows(survey, transect), alignments)
   }
 
-  if cover.count_surveyed(transect) == 0 {
-    return "No point was surveyed, so the cover is unknown.\n"
-  }
+  if cover.count_surveyed(transect) == 0 { return unknown_cover }
 
   unicode.format_table(table_rows(survey, transect), alignments)
 }
