@@ -88,6 +88,105 @@ fn expected_report(lines: [Line]) -> Text {
   sections.join("\n")
 }
 
+// No drawn transect has over 22 points, so each cover is a whole number of these parts.
+const all_parts = 232_792_560
+
+// The cover, in parts, of the points where any of `species` was noted in any of `layers`.
+fn covered(records: [Line], length: Int, layers: [Layer], species: [Species]) -> Int {
+  var hits = 0
+  for point in 1..=length {
+    if records.any(
+      line => layers.any(layer => species.any(one => notes(line, point, layer, one)))
+    ) {
+      hits += 1
+    }
+  }
+
+  hits * all_parts / (length - records.count(line => line is :mark(_, :skipped)))
+}
+
+// Counts up in tenths of a percent, while the error has reached the halfway mark to the next.
+fn expected_error(covers: [Int]) -> Text {
+  n = covers.size
+  if n == 1 { return "-" }
+
+  // Each difference from the mean is multiplied by n, to keep it whole, and so is each mark.
+  var squared: i128 = 0, tenths = 0
+  for one in covers {
+    squared += i128(n * one - covers.sum()) * (n * one - covers.sum())
+  }
+
+  loop {
+    mark = i128(2 * tenths + 1) * all_parts * n
+    if squared * 2000 * 2000 < mark * mark * n * (n - 1) { return percent(tenths, 1000) }
+    tenths += 1
+  }
+}
+
+fn expected_row(layer: Str, species: Str, covers: [Int]) -> Text {
+  found = covers.count(one => one > 0)
+  mean = percent(covers.sum(), all_parts * covers.size)
+  ordered = covers.sorted()
+  range = "{percent(ordered[0], all_parts)}|{percent(ordered[covers.size - 1], all_parts)}"
+  "{layer}|{species}|{found}|{mean}|{expected_error(covers)}|{range}\n"
+}
+
+// The rows for `layers` taken as one. `walks` has each surveyed transect's heading and length.
+fn expected_block(lines: [Line], walks: [(Int, Int)], title: Str, layers: [Layer]) -> Text {
+  var text = "", totals = List.filled(walks.size, 0)
+  var rows = Species.all.map(species => {
+    (species, walks.map(((at, length)) => covered(body(lines, at), length, layers, [species])))
+  })
+
+  rows.sort_by(((_, covers)) => -covers.sum())
+  for (species, covers) in rows {
+    if covers.sum() > 0 {
+      text.add(expected_row(title, first_spelling(lines, species), covers))
+    }
+
+    for index, one in covers { totals[index] += one }
+  }
+
+  vegetated = walks.map(((at, length)) => covered(body(lines, at), length, layers, Species.all))
+  text + expected_row(title, "(total)", totals) + expected_row(title, "(any plant)", vegetated)
+}
+
+fn expected_summary(lines: [Line]) -> Text {
+  var walks = List<(Int, Int)>(), left_out = "", length_in_all = 0
+  for at, line in lines {
+    :heading(site, length) = line else continue
+    length_in_all += length
+    if body(lines, at).count(record => record is :mark(_, :skipped)) < length {
+      walks.push((at, length))
+    } else {
+      left_out.add("Transect {site_text(site)} is left out, since no point was surveyed.\n")
+    }
+  }
+
+  skipped = lines.count(line => line is :mark(_, :skipped))
+  empty = lines.count(line => line is :mark(_, :empty))
+  surveyed = length_in_all - skipped
+  transects = if walks.size == 1 { "1 transect" } else { "{walks.size} transects" }
+  points = if surveyed == 1 { "1 point" } else { "{surveyed} points" }
+  var text =
+    "Site: {transects}, {points} surveyed (including {empty} empty), {skipped} skipped\n{left_out}"
+  if walks.is_empty() {
+    return text + "No point was surveyed, so the cover is unknown.\n"
+  }
+
+  text.add("Layer|Species|Found|Mean|SE|Lowest|Highest\n")
+  some(:layers(layers)) = lines.first_where(line => line is :layers(_)) else panic("it's sound")
+  for layer in layers {
+    text.add(expected_block(lines, walks, layer_text(layer), [layer.name]))
+  }
+
+  if layers.size > 1 {
+    text.add(expected_block(lines, walks, "(any layer)", Layer.all))
+  }
+
+  text
+}
+
 // Something that a transect has accepted: a plant at a point, or a point's mark.
 data Fact { line: Int, point: Int, status: Text, plant: (Layer, Species)? = none }
 
@@ -241,9 +340,9 @@ fn with_bars(report: Str) -> Text {
   text.replace("  ", "|")
 }
 
-fn expect_outcome(input: Str, expected: CommandResult) {
+fn expect_outcome(input: Str, expected: CommandResult, arguments: Str = "") {
   scenarios.run(main.main, autostart: false, () => {
-    outcome = run_command("", input: input)
+    outcome = run_command(arguments, input: input)
     expect CommandResult { ..outcome, stdout: with_bars(outcome.stdout) } == expected
   })
 }
@@ -251,6 +350,40 @@ fn expect_outcome(input: Str, expected: CommandResult) {
 test "the report matches the model" (work: Fieldwork, styles: Styles) with scenarios {
   lines = tallies.sound_tally(work)
   expect_outcome(tallies.type_out(lines, styles), CommandResult { stdout: expected_report(lines) })
+}
+
+test "the summary matches the model" (work: Fieldwork, styles: Styles) with scenarios {
+  lines = tallies.sound_tally(work)
+  expected = CommandResult { stdout: expected_summary(lines) }
+  expect_outcome(tallies.type_out(lines, styles), expected, "--site")
+}
+
+// The summary without its heading or the transects that are left out.
+fn summary_table(lines: [Line], ending: Str = "") -> List<Text> {
+  outcome = run_command("--site", input: tallies.type_out(lines, []) + ending)
+  expect outcome.exit_code == 0
+  outcome.stdout.lines()[1..]
+    .filter_map(line => if line.starts_with("Transect ") { none } else { copy line })
+}
+
+test "a skipped transect changes no row, and nor does walking one twice over" (work: Fieldwork)
+    with scenarios {
+  lines = tallies.sound_tally(work)
+  at = lines.find_where(line => line is :heading(_, _)) else panic("it's sound")
+  :heading(site, length) = lines[at] else panic("it's a heading")
+  var doubled = copy lines
+  doubled[at] = :heading(site, 2 * length)
+  for record in body(lines, at) {
+    if record is :plants(point, _, _) | :mark(point, _) {
+      doubled.insert(at + 1 + body(doubled, at).size, tallies.renumbered(record, point + length))
+    }
+  }
+
+  scenarios.run(main.main, autostart: false, () => {
+    rows = summary_table(lines)
+    expect summary_table(lines, "transect Bog: 1 point\n1 skipped\n") == rows
+    expect summary_table(doubled) == rows
+  })
 }
 
 // Gives each species its plain spelling, wherever the report has it.
@@ -269,10 +402,11 @@ fn with_plain_names(report: Str) -> Text {
 test "adding a list changes no figure, and moves no row" (work: Fieldwork, extra: Names)
     with scenarios {
   var lines = tallies.sound_tally(Fieldwork { ..work, list: none }), rng = random.new(work.seed)
+  arguments = each("", "--site")
   scenarios.run(main.main, autostart: false, () => {
-    unlisted = run_command("", input: tallies.type_out(lines, []))
+    unlisted = run_command(arguments, input: tallies.type_out(lines, []))
     tallies.add_list(edit lines, extra, edit rng)
-    listed = run_command("", input: tallies.type_out(lines, []))
+    listed = run_command(arguments, input: tallies.type_out(lines, []))
     expect unlisted.exit_code == 0 and listed.exit_code == 0
     expect with_plain_names(listed.stdout) == with_plain_names(unlisted.stdout)
   })
@@ -298,7 +432,10 @@ test "slips anywhere get the model's messages" (work: Fieldwork, slips: Slips, s
     with scenarios {
   var lines = tallies.sound_tally(work), rng = random.new(u64(work.seed) + 256)
   for slip in slips { tallies.make_slip(edit lines, slip, edit rng) }
-  expect_outcome(tallies.type_out(lines, styles), expected_outcome(lines))
+  var expected = expected_outcome(lines)
+  expect_outcome(tallies.type_out(lines, styles), expected)
+  if expected.exit_code == 0 { expected.stdout = expected_summary(lines) }
+  expect_outcome(tallies.type_out(lines, styles), expected, "--site")
 }
 
 // Few points and names, so that these lines clash in every way that they can.

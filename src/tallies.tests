@@ -234,7 +234,7 @@ pub fn make_slip(edit lines: List<Line>, slip: Slip, edit rng: random.Rng) {
   }
 }
 
-fn renumbered(line: Line, number: Number) -> Line {
+pub fn renumbered(line: Line, number: Int) -> Line {
   match line {
     :heading(site, _) => :heading(site, max(number, 1))
     :plants(_, layer, names) => :plants(number, layer, names)
