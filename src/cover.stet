@@ -27,7 +27,7 @@ pub spec fn points_with(transect: Transect, layer: Str, species: Str) -> Int {
 }
 
 // Whether `percent` is `hits` out of `surveyed`, to the nearest tenth, with a tie going up.
-spec fn is_share(percent: Percent, hits: Int, surveyed: Int) -> Bool {
+pub spec fn is_share(percent: Percent, hits: Int, surveyed: Int) -> Bool {
   (2 * percent.units - 1) * surveyed <= 2000 * hits < (2 * percent.units + 1) * surveyed
 }
 

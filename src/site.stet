@@ -1,49 +1,177 @@
 // The cover of the whole site, from one cover for each surveyed transect.
 import big { Integer }
-import ./cover
-import ./statistics { Figures, Share }
+import ./cover { points_surveyed }
+import ./statistics { Figures, Share, are_exact, describes, is_within_hundred }
 import ./survey { Section }
-import ./transect { Point, PointCount, Transect }
+import ./transect { Plant, Point, PointCount, Transect }
 
 // What a block of the summary is about. A layer is given by its key.
 pub type Height = layer(Text) | any_layer
 
 pub data SpeciesFigures { species: Text, figures: Figures }
 
-pub data Block { species: List<SpeciesFigures>, total: Figures, any_plant: Figures }
+pub data Block { whole: Integer, species: List<SpeciesFigures>, total: Figures, any_plant: Figures }
 
 // How many of one transect's surveyed points each species touched at a height, and any plant did.
-data Hits { surveyed: PointCount, species: Map<Text, Int>, any_plant: Int }
+type Hits { surveyed: PointCount, species: Map<Text, Int>, total: Int, any_plant: Int }
+  // No point counts twice for a species, or for any plant.
+  claim every _, count in @species { 1 <= count <= @surveyed }
+  claim 0 <= @any_plant <= @surveyed
+
+  // The total is the sum of the species' hits, however large that is.
+  claim @total == @species.values().sum() and @total >= 0
+
+spec fn is_at(plant: Plant, height: Height) -> Bool {
+  match height {
+    :layer(layer) => plant.layer == layer
+    :any_layer => true
+  }
+}
+
+spec fn touches(point: Point, height: Height, species: Str) -> Bool {
+  any plant, _ in point.plants { is_at(plant, height) and plant.species == species }
+}
+
+spec fn has_any_plant(point: Point, height: Height) -> Bool {
+  any plant, _ in point.plants { is_at(plant, height) }
+}
+
+spec fn is_count_of(hits: Hits, transect: Transect, height: Height) -> Bool {
+  points = transect.points.values()
+  hits.surveyed == points_surveyed(transect)
+    and hits.any_plant == points.count(point => has_any_plant(point, height))
+    and every species: Text {
+      (hits.species.get(species) else 0) == points.count(point => touches(point, height, species))
+    }
+}
+
+// A species has a share of every transect, which is zero where it wasn't noted.
+spec fn species_shares(transects: [Hits], species: Str) -> [Share] {
+  transects.map(hits => Share { hits: hits.species.get(species) else 0, surveyed: hits.surveyed })
+}
+
+spec fn total_shares(transects: [Hits]) -> [Share] {
+  transects.map(hits => Share { hits: hits.total, surveyed: hits.surveyed })
+}
+
+spec fn any_plant_shares(transects: [Hits]) -> [Share] {
+  transects.map(hits => Share { hits: hits.any_plant, surveyed: hits.surveyed })
+}
+
+spec fn is_common_whole(whole: Int, transects: [Hits]) -> Bool {
+  whole >= 1 and every hits in transects { whole % hits.surveyed == 0 }
+}
+
+spec fn is_block_of(found: Block, transects: [Hits]) -> Bool {
+  are_rows_of(found.species, transects, found.whole.value())
+    and describes(found.total, total_shares(transects), found.whole.value())
+    and describes(found.any_plant, any_plant_shares(transects), found.whole.value())
+    and is_within_hundred(found.any_plant)
+}
+
+// Whether each species that was noted has one row, with the right figures, and in the right place.
+spec fn are_rows_of(rows: [SpeciesFigures], transects: [Hits], whole: Int) -> Bool {
+  (every row in rows {
+    describes(row.figures, species_shares(transects, row.species), whole)
+      and is_within_hundred(row.figures)
+  })
+    and (every species: Text {
+      rows.any(row => row.species == species) == transects.any(hits => hits.species.has(species))
+    })
+    and rows.all_distinct(row => row.species)
+    and every i in 1..rows.size { is_in_order(rows[i - 1], rows[i]) }
+}
+
+spec fn is_in_order(a: SpeciesFigures, b: SpeciesFigures) -> Bool {
+  a.figures.sum.value() > b.figures.sum.value()
+    or (a.figures.sum.value() == b.figures.sum.value() and a.species <= b.species)
+}
 
 // The block for one height, with the highest mean first. It's none if no point was surveyed.
 pub fn block(sections: [Section], height: Height) -> Block? {
-  transects = sections.filter_map(section => count_hits(section.transect, height))
+  claim (result is none) == sections.all(section => points_surveyed(section.transect) == 0)
+  claim if result is some(found) { is_block_of(found, count_transects(sections, height)) }
+
+  block_from(count_transects(sections, height))
+}
+
+fn block_from(transects: [Hits]) -> Block? {
+  claim (result is none) == transects.is_empty()
+  claim if result is some(found) { is_block_of(found, transects) }
+
   if transects.is_empty() { return none }
 
   whole = statistics.common_whole(transects.map(hits => hits.surveyed))
+  prove every share in any_plant_shares(transects) { share.hits <= share.surveyed }
   Block {
+    whole,
     species: species_rows(transects, whole),
     total: summarize(transects.map(total_share), whole),
     any_plant: summarize(transects.map(any_plant_share), whole),
   }
 }
 
+// Taking out a wholly skipped transect changes nothing that a block is worked from.
+pub proof fn skipped_changes_nothing(
+  sections: [Section],
+  at: Int,
+  others: [Section],
+  height: Height,
+) {
+  require 0 <= at < sections.size and points_surveyed(sections[at].transect) == 0
+  require identical(others, sections.without(at))
+  claim identical(count_transects(sections, height), count_transects(others, height))
+}
+
+// Every transect with a surveyed point is counted once, and no other is.
+fn count_transects(sections: [Section], height: Height) -> List<Hits> {
+  spec walked = sections.filter(section => points_surveyed(section.transect) > 0)
+  claim result.size == walked.size
+  claim every at, hits in result { is_count_of(hits, walked[at].transect, height) }
+
+  sections.filter_map(section => count_hits(section.transect, height))
+}
+
 // It's none if the transect was wholly skipped.
 fn count_hits(transect: Transect, height: Height) -> Hits? {
+  claim (result is none) == (points_surveyed(transect) == 0)
+  claim if result is some(hits) { is_count_of(hits, transect, height) }
+
   surveyed = cover.count_surveyed(transect)
   if surveyed == 0 { return none }
 
   var species = Map<Text, Int>(), any_plant = 0
-  for _, point in transect.points {
+  points = transect.points.values()
+  for at, point in points {
+    invariant any_plant == points[..at].count(earlier => has_any_plant(earlier, height))
+    invariant every name: Text {
+      (species.get(name) else 0) == points[..at].count(earlier => touches(earlier, height, name))
+    }
+
+    invariant every _, count in species { count >= 1 }
+
+    spec before = species
     present = species_at(point, height)
-    for name in present { species.increment(name) }
+    for name in present {
+      invariant every _, count in species { count >= 1 }
+      invariant every other: Text {
+        (species.get(other) else 0)
+          == (before.get(other) else 0) + Int(present.has(other) and not _rest.has(other))
+      }
+
+      species.increment(name)
+    }
+
     if not present.is_empty() { any_plant += 1 }
   }
 
-  Hits { surveyed, species, any_plant }
+  Hits { surveyed, species, total: species.values().sum(), any_plant }
 }
 
 fn species_at(point: Point, height: Height) -> Set<Text> {
+  claim every species: Text { result.has(species) == touches(point, height, species) }
+  claim result.is_empty() != has_any_plant(point, height)
+
   var present = Set<Text>()
   for plant, _ in point.plants {
     if height is :layer(layer) and plant.layer != layer { continue }
@@ -53,36 +181,69 @@ fn species_at(point: Point, height: Height) -> Set<Text> {
   present
 }
 
-fn total_share(hits: Hits) -> Share {
-  Share { hits: hits.species.values().sum(), surveyed: hits.surveyed }
-}
+fn total_share(hits: Hits) -> Share { Share { hits: hits.total, surveyed: hits.surveyed } }
 
 fn any_plant_share(hits: Hits) -> Share { Share { hits: hits.any_plant, surveyed: hits.surveyed } }
 
 fn summarize(shares: [Share], whole: Integer) -> Figures {
-  statistics.summarize(shares.filter(share => share.hits > 0), shares.size, whole)
+  proved require shares.size >= 1 and are_exact(shares, whole.value())
+  claim describes(result, shares, whole.value())
+  claim if shares.all(share => share.hits <= share.surveyed) { is_within_hundred(result) }
+
+  statistics.summarize(
+    shares.filter(share => share.hits > 0),
+    shares.size,
+    whole,
+    proof_only(shares),
+  )
 }
 
 fn species_rows(transects: [Hits], whole: Integer) -> List<SpeciesFigures> {
-  var rows = shares_by_species(transects).map((species, found) => SpeciesFigures {
-    species,
-    figures: statistics.summarize(found, transects.size, whole),
-  })
+  proved require transects.size >= 1 and is_common_whole(whole.value(), transects)
+  claim are_rows_of(result, transects, whole.value())
 
+  var rows = shares_by_species(transects)
+    .map((species, found) => species_row(transects, species, found, whole))
   rows.sort_with(goes_before)
   rows
 }
 
+fn species_row(transects: [Hits], species: Str, found: [Share], whole: Integer) -> SpeciesFigures {
+  proved require transects.size >= 1 and is_common_whole(whole.value(), transects)
+  proved require found == species_shares(transects, species).filter(share => share.hits > 0)
+  claim result.species == species and is_within_hundred(result.figures)
+  claim describes(result.figures, species_shares(transects, species), whole.value())
+
+  all: ProofOnly<List<Share>> = proof_only(species_shares(transects, species))
+  prove every hits in transects { (hits.species.get(species) else 0) <= hits.surveyed }
+  prove every share in all { share.hits <= share.surveyed }
+  SpeciesFigures { species, figures: statistics.summarize(found, transects.size, whole, all) }
+}
+
 // Each species' covers, on the transects where it was noted.
 fn shares_by_species(transects: [Hits]) -> Map<Text, List<Share>> {
+  claim every species: Text { has_shares(result, transects, species) }
+
   var shares = Map<Text, List<Share>>()
-  for transect in transects {
+  for at, transect in transects {
+    invariant every species: Text { has_shares(shares, transects[..at], species) }
+
     for species, hits in transect.species {
+      invariant every other: Text {
+        has_shares(shares, transects[..if _rest.has(other) { at } else { at + 1 }], other)
+      }
+
       shares.get_or_insert(species, []).push(Share { hits, surveyed: transect.surveyed })
     }
   }
 
   shares
+}
+
+spec fn has_shares(shares: Map<Text, List<Share>>, transects: [Hits], species: Str) -> Bool {
+  shares.has(species) == transects.any(hits => hits.species.has(species))
+    and (shares.get(species) else [])
+      == species_shares(transects, species).filter(share => share.hits > 0)
 }
 
 // Every row has the same number of covers, so the higher sum has the higher mean.

@@ -2,7 +2,7 @@
 fn figures(covers: [(Int, Int)]) -> Text {
   shares = covers.map(((hits, surveyed)) => Share { hits, surveyed })
   whole = common_whole(shares.map(share => share.surveyed))
-  row = summarize(shares.filter(share => share.hits > 0), shares.size, whole)
+  row = summarize(shares.filter(share => share.hits > 0), shares.size, whole, proof_only(shares))
   error = row.standard_error.map(known => "{known}") else "-"
   "{row.found}: {row.mean} ± {error}, {row.lowest} to {row.highest}"
 }
