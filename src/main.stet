@@ -86,6 +86,10 @@ fn main() -> u8 {
     last read_survey returned accepted and identical(shown, accepted)
   }
 
+  claim before print_report(_, for_site) {
+    last cli.read<Options> returned asked and for_site == asked.site
+  }
+
   claim after read_survey(_) returned _ {
     result == if print_report returned _ { 0 } else { 3 }
   }

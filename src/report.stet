@@ -28,6 +28,8 @@ fn heading(section: Section) -> Text {
 }
 
 pub fn describe_points(surveyed: Int, empty: Int, skipped: Int) -> Text {
+  claim result == expected_points(surveyed, empty, skipped)
+
   points = surveyed.with_noun("point")
   "{points} surveyed (including {empty.with_commas()} empty), {skipped.with_commas()} skipped"
 }
@@ -36,10 +38,11 @@ spec fn expected_heading(section: Section) -> [u8] {
   surveyed = cover.points_surveyed(section.transect)
   empty = cover.points_that_are(section.transect, :empty)
   skipped = cover.points_that_are(section.transect, :skipped)
-  "Transect "
-    + section.name
-    + ": "
-    + decimal_with_commas(surveyed)
+  "Transect " + section.name + ": " + expected_points(surveyed, empty, skipped)
+}
+
+pub spec fn expected_points(surveyed: Int, empty: Int, skipped: Int) -> [u8] {
+  decimal_with_commas(surveyed)
     + (if surveyed == 1 { " point" } else { " points" })
     + " surveyed (including "
     + decimal_with_commas(empty)

@@ -11,12 +11,20 @@ const titles: List<Text> = ["Layer", "Species", "Found", "Mean", "SE", "Lowest",
 const alignments: List<unicode.Align> = [:left, :left, :right, :right, :right, :right, :right]
 
 pub fn render(survey: Survey) -> Text {
+  claim result
+    == heading(survey.sections)
+      + "\n"
+      + left_out_lines(survey.sections).join("")
+      + site_table(survey)
+
   "{heading(survey.sections)}\n{left_out_lines(survey.sections).join("")}{site_table(survey)}"
 }
 
 fn is_surveyed(section: Section) -> Bool { cover.count_surveyed(section.transect) > 0 }
 
 fn heading(sections: [Section]) -> Text {
+  claim result == expected_heading(sections)
+
   transects = sections.count(is_surveyed).with_noun("transect")
   surveyed = sections.sum(section => cover.count_surveyed(section.transect))
   empty = sections.sum(section => cover.count_points(section.transect, :empty))
@@ -24,23 +32,54 @@ fn heading(sections: [Section]) -> Text {
   "Site: {transects}, {report.describe_points(surveyed, empty, skipped)}"
 }
 
+spec fn expected_heading(sections: [Section]) -> [u8] {
+  transects = sections.count(section => cover.points_surveyed(section.transect) > 0)
+  "Site: "
+    + decimal_with_commas(transects)
+    + (if transects == 1 { " transect, " } else { " transects, " })
+    + report.expected_points(
+      sections.sum(section => cover.points_surveyed(section.transect)),
+      sections.sum(section => cover.points_that_are(section.transect, :empty)),
+      sections.sum(section => cover.points_that_are(section.transect, :skipped)),
+    )
+}
+
 fn left_out_lines(sections: [Section]) -> List<Text> {
+  spec skipped = sections.filter(section => cover.points_surveyed(section.transect) == 0)
+  claim result.size == skipped.size
+  claim every at, line in result {
+    line == "Transect " + skipped[at].name + " is left out, since no point was surveyed.\n"
+  }
+
   names = sections.filter_map(section => if is_surveyed(section) { none } else { section.name })
   names.map(name => "Transect {name} is left out, since no point was surveyed.\n")
 }
 
 fn site_table(survey: Survey) -> Text {
+  claim if survey.sections.all(section => cover.points_surveyed(section.transect) == 0) {
+    result == "No point was surveyed, so the cover is unknown.\n"
+  } else {
+    result == unicode.format_table(table_rows(survey), alignments)
+  }
+
   if not survey.sections.any(is_surveyed) { return report.unknown_cover }
   unicode.format_table(table_rows(survey), alignments)
 }
 
 fn table_rows(survey: Survey) -> List<List<Text>> {
+  claim result.size >= 1 and result[0] == titles
+  claim result[1..] == heights(survey).flat_map(height => block_rows(survey, height))
+
   var rows: List<List<Text>> = [titles]
   rows.append(heights(survey).flat_map(height => block_rows(survey, height)))
   rows
 }
 
 fn heights(survey: Survey) -> List<Height> {
+  claim result.size == survey.layers.size + Int(survey.layers.size >= 2)
+  claim every at, layer in survey.layers.keys() { result[at] == :layer(layer) }
+  claim if survey.layers.size >= 2 { result[survey.layers.size] == :any_layer }
+
   var all = survey.layers.keys().map(layer => Height.layer(layer))
   if survey.layers.size >= 2 { all.push(:any_layer) }
   all
@@ -48,6 +87,15 @@ fn heights(survey: Survey) -> List<Height> {
 
 // A row for each species at a height, and then those for the total and for any plant.
 fn block_rows(survey: Survey, height: Height) -> List<List<Text>> {
+  spec title = if height is :layer(key) { survey.layers[key][..] } else { "(any layer)" }
+  claim site.block(survey.sections, height) is some(found)
+    and result.size == found.species.size + 2
+    and (every at, row in found.species {
+      shows(result[at], title, survey.species[row.species], row.figures)
+    })
+    and shows(result[found.species.size], title, "(total)", found.total)
+    and shows(result[found.species.size + 1], title, "(any plant)", found.any_plant)
+
   block = site.block(survey.sections, height) else panic("a point was surveyed")
   name: Str = match height {
     :layer(layer) => survey.layers[layer]
@@ -61,6 +109,8 @@ fn block_rows(survey: Survey, height: Height) -> List<List<Text>> {
 }
 
 fn cells(layer: Str, species: Str, figures: Figures) -> List<Text> {
+  claim shows(result, layer, species, figures)
+
   [
     layer,
     species,
@@ -70,4 +120,19 @@ fn cells(layer: Str, species: Str, figures: Figures) -> List<Text> {
     "{figures.lowest}%",
     "{figures.highest}%",
   ]
+}
+
+spec fn shows(row: [Text], layer: Str, species: Str, figures: Figures) -> Bool {
+  row.size == 7
+    and row[0] == layer
+    and row[1] == species
+    and row[2] == decimal_with_commas(figures.found)
+    and spells(row[3], figures.mean)
+    and (if figures.standard_error is some(error) { spells(row[4], error) } else { row[4] == "-" })
+    and spells(row[5], figures.lowest)
+    and spells(row[6], figures.highest)
+}
+
+spec fn spells(cell: Str, percent: cover.Percent) -> Bool {
+  cell == fixed_point_text(percent.units, 1) + "%"
 }
