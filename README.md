@@ -5,6 +5,7 @@ Plants overlap, so a layer's total may be over 100%.
 
     stet build
     tmp/main examples/heath.tally
+    tmp/main --site examples/site.tally
 
 With no file, or `-`, it reads standard input. It exits with 1 if the tally has mistakes, 2 if the
 arguments are wrong or the input can't be read, and 3 if the report can't be written (or 141 if
@@ -84,6 +85,42 @@ and it says:
 
     tally: line 14: duplicate: "thymus praecox" in layer "ground" at point 1 was already noted on line 5
 
+## The site summary
+`--site` prints one summary in place of the transects' reports. It reads the same tallies, with the
+same messages and exit codes. This is the summary of examples/site.tally:
+
+    Site: 2 transects, 6 points surveyed (including 1 empty), 2 skipped
+    Transect Bog is left out, since no point was surveyed.
+    Layer        Species           Found    Mean     SE  Lowest  Highest
+    ground       Festuca ovina         2   75.0%  25.0%   50.0%   100.0%
+    ground       Thymus praecox        1   50.0%  50.0%    0.0%   100.0%
+    ground       Calluna vulgaris      1   12.5%  12.5%    0.0%    25.0%
+    ground       (total)               2  137.5%  62.5%   75.0%   200.0%
+    ground       (any plant)           2   75.0%  25.0%   50.0%   100.0%
+    shrub        Calluna vulgaris      1   25.0%  25.0%    0.0%    50.0%
+    shrub        (total)               1   25.0%  25.0%    0.0%    50.0%
+    shrub        (any plant)           1   25.0%  25.0%    0.0%    50.0%
+    (any layer)  Festuca ovina         2   75.0%  25.0%   50.0%   100.0%
+    (any layer)  Thymus praecox        1   50.0%  50.0%    0.0%   100.0%
+    (any layer)  Calluna vulgaris      1   25.0%  25.0%    0.0%    50.0%
+    (any layer)  (total)               2  150.0%  50.0%  100.0%   200.0%
+    (any layer)  (any plant)           2   87.5%  12.5%   75.0%   100.0%
+
+Each row is worked from one exact cover for each surveyed transect, which is 0% where nothing was
+noted. A short transect weighs as much as a long one, and a wholly skipped one is left out.
+
+| Column | Meaning |
+|-|-|
+| Found | How many of those covers are above zero. |
+| Mean | Their plain average. Species go by it, highest first. |
+| SE | The mean's standard error, or `-` with one transect. |
+| Lowest, Highest | The least and the greatest of them. |
+
+`(total)` comes from each transect's total, and `(any plant)` from its share of surveyed points where
+at least one species was noted. With two or more layers, the `(any layer)` block ignores height, so a
+species counts once at a point, however many layers it touched. No species or layer can have one of
+these three labels as its name.
+
 ## What's proved and what's tested
 The proofs start once a line has been read. They take on trust where one name ends and the next
 begins, and which spellings are one name.
@@ -113,24 +150,38 @@ begins, and which spellings are one name.
 - The table's cells spell those very figures, beside the right layer and species.
 - A heading gives the true numbers of surveyed, empty and skipped points. Empty points are among
   those surveyed, and the surveyed and skipped add up to the transect's length.
-- Standard output gets the accepted tally's report and nothing else, apart from `--help`. The exit
-  code is 0 only if all of it was written. Input that fails partway gets no report.
+- Standard output gets the accepted tally's report, or with `--site` its summary, and nothing else,
+  apart from `--help`. The exit code is 0 only if all of it was written. Input that fails partway
+  gets neither.
 
-The claims that join the rows into tables and the tables into a report only restate the code. They
-catch a later slip, but it's the tests that say that the layout is right.
+**Proved, of the site summary:**
+- Each row is worked from one cover for each surveyed transect, all of the same weight, even where the
+  species is absent or every point is empty. A wholly skipped transect adds nothing to any row.
+- Found counts those covers that are above zero. Mean, SE, Lowest and Highest are the exact values to
+  the nearest tenth of a percent, with a tie going up, for any number and lengths of transects.
+- A point counts once for a species and once for `(any plant)`, so their Mean, Lowest and Highest are
+  never over 100%. A transect's total is the sum of its species' covers in the block, and isn't capped.
+- Each species that was noted at a block's height has exactly one row in it. They go by exact mean,
+  and then by name. The blocks are the declared layers, and then `(any layer)` if there are two or more.
+- The cells spell those very figures, beside the right layer and species. The heading gives the true
+  numbers of transects and points, and just the wholly skipped transects are named as left out.
+
+The claims that join the rows into tables and the tables into a report or a summary only restate the
+code. They catch a later slip, but it's the tests that say that the layout is right.
 
 **Only tested:**
 - Splitting the input into lines, and handing each one over.
-- Reading the notation, refusing remarks such as `skipped (flooded)`, and telling when two spellings
-  are one name.
+- Reading the notation, refusing remarks such as `skipped (flooded)` and labels such as `(any plant)`,
+  and telling when two spellings are one name.
 - That adding a list of an accepted tally's species changes no figure.
 - Lining up the table's columns, which a library does.
 - The wording and order of the messages, and which one a misplaced line or a repeated name gets.
 - In a tally that's refused anyway, what a line with a mistake adds for later ones to clash with.
 
-The tests compare the command's report, messages and exit code with an independent model. They draw
-tallies with several transects, varied spellings, lists, comments and slips anywhere, and try every
-three lines from a small set. A script runs a tally of 200,000 points, with and without a list.
+The tests compare the command's report, summary, messages and exit code with an independent model.
+They draw tallies with several transects, varied spellings, lists, comments and slips anywhere, and
+try every three lines from a small set. Scripts run a tally of 200,000 points, with and without a
+list, and sum up a site of 20,600 transects.
 
 **Checked at run time:** overflow of the counts, and a few lookups and assumptions in the program.
 If one failed, it would stop without a report. That isn't proved impossible, though damaged input is
