@@ -10,6 +10,7 @@ pub type Height = layer(Text) | any_layer
 
 pub data SpeciesFigures { species: Text, figures: Figures }
 
+// The figures' exact sums are fractions of `whole`.
 pub data Block { whole: Integer, species: List<SpeciesFigures>, total: Figures, any_plant: Figures }
 
 // How many of one transect's surveyed points each species touched at a height, and any plant did.
@@ -102,7 +103,6 @@ fn block_from(transects: [Hits]) -> Block? {
   if transects.is_empty() { return none }
 
   whole = statistics.common_whole(transects.map(hits => hits.surveyed))
-  prove every share in any_plant_shares(transects) { share.hits <= share.surveyed }
   Block {
     whole,
     species: species_rows(transects, whole),
@@ -215,7 +215,6 @@ fn species_row(transects: [Hits], species: Str, found: [Share], whole: Integer) 
   claim describes(result.figures, species_shares(transects, species), whole.value())
 
   all: ProofOnly<List<Share>> = proof_only(species_shares(transects, species))
-  prove every hits in transects { (hits.species.get(species) else 0) <= hits.surveyed }
   prove every share in all { share.hits <= share.surveyed }
   SpeciesFigures { species, figures: statistics.summarize(found, transects.size, whole, all) }
 }

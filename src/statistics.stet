@@ -93,7 +93,7 @@ pub fn common_whole(sizes: [PointCount]) -> Integer {
 }
 
 // Sums up the covers of `count` transects. `found` has just those above zero, so that a rare
-// species takes little time however many transects there are.
+// species takes little time however many transects there are. Only the proof sees `all` of them.
 pub fn summarize(
   found: [Share],
   count: Int,
@@ -129,6 +129,8 @@ pub fn summarize(
   }
 
   if found.size < count { lowest = zero }
+
+  // The covers that the loop didn't see are zeros, so the range is that of them all.
   prove every share in all {
     if share.hits == 0 { parts(share, whole.value()) == 0 } else { found.has(share) }
   }
@@ -146,6 +148,8 @@ pub fn summarize(
 
   prove all.any(share => parts(share, whole.value()) == lowest.value())
   prove all.any(share => parts(share, whole.value()) == highest.value())
+
+  // If no cover is over 100%, then nor is their mean.
   prove if all.all(share => share.hits <= share.surveyed) {
     sum_of(all, whole.value()) <= whole.value() * count and highest.value() <= whole.value()
   } by {
@@ -225,6 +229,7 @@ fn floor_root(square: i128) -> Int {
 
   var low = 0, high = 1 << 60
   while high - low > 1 {
+    // The root is always in this range, which halves each time.
     invariant 0 <= low < high <= 1 << 60 and squared(low) <= square < squared(high)
 
     middle = (low + high) / 2
