@@ -9,16 +9,20 @@ None.
 2. A layer's total is the sum of its species' covers. It's never capped or rescaled.
 3. Empty points count as surveyed, and skipped points don't.
 4. A second entry for a species in the same layer at the same point is refused, and both lines are
-   named. The same species in another layer, or at another point, is welcome.
+   named, whether each was typed as a code or in full. The same species in another layer, or at
+   another point, is welcome.
 5. Every point is exactly one of vegetated, empty and skipped, and the program never guesses which.
 6. A tally with a mistake in it gives no figures at all.
 7. If a tally has a species list, nothing that's off the list is ever counted. It gets a mistake that
    gives its line, and there are no figures.
-8. Adding a list that names each of an accepted tally's species once changes no figure.
+8. Adding a list that names each of an accepted tally's species once, as a species and not as a code,
+   changes no figure.
 9. In the site summary, every surveyed transect weighs the same in each mean, even one where the
    species is absent or every point is empty. A wholly skipped one changes no row.
 10. No point counts twice for a species or for `(any plant)`, so those never exceed 100%. The summary's
     totals are never capped either.
+11. No code ever stands for two species. So nothing is on the list twice, as a code or as a name.
+12. Codes change nothing for a tally that has none.
 
 ## Other rules
 - A tally is UTF-8, with LF or CR LF line endings. Control characters other than tabs are refused,
@@ -38,9 +42,15 @@ None.
   as a whole name, since `None-so-pretty` is a plant. A transect may have any of these names.
 - Only a plain `,` parts two names. Another script's comma, colon, semicolon or `#`, such as `，`, `、`
   or `،`, is refused in a species or a layer.
-- `species:` lines stand after the `layers:` line and before the first transect, and are out of place
-  anywhere else. Each has at least one name. A species that's listed again, on one line or two, is a
-  mistake that gives the line where it was first listed.
+- `species` lines, with codes or without, stand after the `layers:` line and before the first transect,
+  and are out of place anywhere else. Each has at least one name. A code or a name that's listed again,
+  as either and on one line or two, is a mistake that gives the line where it was first listed. So a
+  species has all its codes on one line, and can't be its own code.
+- A code follows the rules for a species' name: the same spellings match, and the same names are refused.
+  A layer or a transect may be called the same as a code.
+- A line with codes and more than one name counts as a line that can't be read.
+- A code that's refused as a repeat keeps its first meaning, and the rest of its line is still listed.
+- A duplicate is quoted as it was typed, so its message may give a code.
 - An entry that's off the list is quoted as it was typed, with its spaces tidied, and checking goes on.
   If it's a duplicate too, it gets both messages. A line that's refused for its layer or its point
   gets no message about the list.
@@ -51,7 +61,7 @@ None.
 - A tally has no end line.
 - A point may have several lines for one layer, but can be marked empty or skipped only once.
 - Transects and layers are reported in the tally's order. Species go by cover, highest first, and
-  then by name, ignoring case. Accented letters come after `z`.
+  then by full name, ignoring case. Accented letters come after `z`.
 - Cover has one decimal place, and a tie rounds up. A cover below 0.05% shows as 0.0%, beside its hits.
 - A total is the exact sum, rounded once. So three species at 33.3% each total 100.0%, and not 99.9%.
 - The summary's figures are worked from the exact covers and rounded once, however many transects there
