@@ -33,7 +33,7 @@ spec fn is_misplaced(draft: Draft, line: Line) -> Bool {
   match line {
     :blank => false
     :layers(_) => draft.layers_line is not none
-    :species(_) => draft.layers_line is none or not draft.sections.is_empty()
+    :species(_) | :coded_species(_, _) => draft.layers_line is none or not draft.sections.is_empty()
     :transect(_, _) => draft.layers_line is none
     :plants(_, _, _) | :empty(_) | :skipped(_) => draft.sections.is_empty()
   }
@@ -66,6 +66,9 @@ spec fn fits(draft: Draft, line: Line) -> Bool {
     :species(species) => draft.layers_line is not none
       and draft.sections.is_empty()
       and are_new(draft.listed_on, species)
+    :coded_species(codes, species) => draft.layers_line is not none
+      and draft.sections.is_empty()
+      and are_new(draft.listed_on, codes + [species])
     :transect(name, _) => draft.layers_line is not none and not draft.heading_lines.has(name.key)
     :empty(point) | :skipped(point) => draft.sections.last() is some(section)
       and 1 <= point <= section.transect.length
@@ -114,7 +117,7 @@ spec fn keeps_refusals(before: Draft, after: Draft, line: Line) -> Bool {
   section = before.sections.last() else return true
   transect = section.transect
   match line {
-    :blank | :layers(_) | :species(_) | :transect(_, _) => true
+    :blank | :layers(_) | :species(_) | :coded_species(_, _) | :transect(_, _) => true
     :empty(point) | :skipped(point) => keeps_point_refusal(transect, after, point)
     :plants(_, layer, _) if not before.layers.has(layer.key) =>
       has_mistake(after, :unknown_layer(layer.text))
@@ -168,7 +171,8 @@ spec fn marked_on(transect: Transect, number: Int, status: Status) -> Int? {
 spec fn records_entries(before: Draft, after: Draft, line: Line) -> Bool {
   current = before.sections.size - 1
   match line {
-    :blank | :layers(_) | :species(_) => identical(after.sections, before.sections)
+    :blank | :layers(_) | :species(_) | :coded_species(_, _) =>
+      identical(after.sections, before.sections)
     :transect(name, length) => after.sections.size == before.sections.size + 1
       and before.sections.is_prefix_of(after.sections)
       and is_headed(after.sections[current + 1], name, length, after.line)

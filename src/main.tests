@@ -160,6 +160,120 @@ test "with a list, another spelling doesn't hide a duplicate" with scenarios {
   })
 }
 
+test "a species has one row under its full name, however it was typed" with scenarios {
+  input = """
+    layers: ground, shrub
+    species FEOV: Festuca ovina
+    species CAVU, ling: Calluna vulgaris
+    species: Thymus praecox
+
+    transect Bank: 5 points
+    1 ground: FEOV, Thymus praecox
+    2 ground: Festuca ovina, ling
+    3 ground: FEOV
+    3 shrub: CAVU
+    4 empty
+    5 skipped
+    """
+  expected = """
+    Transect Bank: 4 points surveyed (including 1 empty), 1 skipped
+    Layer   Species           Hits   Cover
+    ground  Festuca ovina        3   75.0%
+    ground  Calluna vulgaris     1   25.0%
+    ground  Thymus praecox       1   25.0%
+    ground  (total)              5  125.0%
+    shrub   Calluna vulgaris     1   25.0%
+    shrub   (total)              1   25.0%
+
+    """
+  with_tool(() => {
+    expect run_command("", input: input) == CommandResult { stdout: expected }
+  })
+}
+
+test "the summary has one row for a species, however it was typed" with scenarios {
+  input = """
+    layers: ground
+    species FEOV: Festuca ovina
+    species THPR: Thymus praecox
+    transect North: 2 points
+    1 ground: FEOV, THPR
+    2 ground: FEOV
+    transect South: 4 points
+    1 ground: Festuca ovina
+    2 ground: Festuca ovina
+    3 ground: Thymus praecox
+    4 empty
+    """
+  expected = """
+    Site: 2 transects, 6 points surveyed (including 1 empty), 0 skipped
+    Layer   Species         Found    Mean     SE  Lowest  Highest
+    ground  Festuca ovina       2   75.0%  25.0%   50.0%   100.0%
+    ground  Thymus praecox      2   37.5%  12.5%   25.0%    50.0%
+    ground  (total)             2  112.5%  37.5%   75.0%   150.0%
+    ground  (any plant)         2   87.5%  12.5%   75.0%   100.0%
+
+    """
+  with_tool(() => {
+    expect run_command("--site", input: input) == CommandResult { stdout: expected }
+  })
+}
+
+test "a code may be respelled or name a layer or a transect, and ties go by the full name"
+    with scenarios {
+  input = """
+    layers: G
+    Species  A1 , G : Zea mays
+    species Z9: Avena sativa
+    species POAN: Poa annua
+    transect Z9: 4 points
+    1 G: a 1
+    2 G: z9
+    3 G: g
+    4 G: AVENA SATIVA
+    """
+  expected = """
+    Transect Z9: 4 points surveyed (including 0 empty), 0 skipped
+    Layer  Species       Hits   Cover
+    G      Avena sativa     2   50.0%
+    G      Zea mays         2   50.0%
+    G      (total)          4  100.0%
+
+    """
+  with_tool(() => {
+    expect run_command("", input: input) == CommandResult { stdout: expected }
+  })
+}
+
+test "a mistake with a code gives its line, and no figures" with scenarios {
+  (lines, message) = each(
+    (
+      "species CAVU: Calluna vulgaris\nspecies CAVU: Carex vulpina\ntransect A: 1 point\n1 ground: CAVU\n",
+      `line 3: "CAVU" was already listed on line 2`,
+    ),
+    (
+      "species Poa: Poa annua\nspecies: Festuca ovina, Poa\ntransect A: 1 point\n1 ground: Poa\n",
+      `line 3: "Poa" was already listed on line 2`,
+    ),
+    (
+      "species FEOV, POAN: Festuca ovina, Poa annua\ntransect A: 1 point\n1 ground: FEOV\n",
+      `line 2: a line with a code lists just one species`,
+    ),
+    (
+      "species FEOV: Festuca ovina\ntransect A: 2 points\n1 ground: FEOV\n2 ground: FEVO\n",
+      `line 5: "FEVO" isn't one of the listed species`,
+    ),
+    (
+      "species empty: Empetrum nigrum\ntransect A: 1 point\n1 ground: Empetrum nigrum\n",
+      `line 2: "empty", "skipped" and "none" can't be names: leave out a layer where nothing grew, or mark the whole point, as in "3 empty"`,
+    ),
+  )
+  with_tool(() => {
+    expect run_command("", input: "layers: ground\n{lines}")
+      == CommandResult { exit_code: 1, stderr: "tally: {message}\n" }
+  })
+}
+
 test "no input, a missing file and help" with scenarios {
   with_tool(() => {
     expect run_command("")

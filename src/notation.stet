@@ -9,6 +9,7 @@ pub type Line =
   | blank  // or a comment
   | layers(Names)
   | species(Names)
+  | coded_species(codes: Names, species: Name)
   | transect(name: Name, length: PointCount)
   | plants(point: Int, layer: Name, species: Names)
   | empty(point: Int)
@@ -21,6 +22,7 @@ pub table Malformed | message: Str {
   bad_transect      | "expected \"transect NAME: N points\", where N is at least 1"
   bad_number        | "a point's number is a whole number, from 1 to the transect's last"
   bad_point         | "expected \"empty\", \"skipped\" or \"LAYER: SPECIES\" after the point's number"
+  several_species   | "a line with a code lists just one species"
   missing_name      | "a name is missing, or has no letter or digit in it"
   punctuation       | "a name can't have \":\", \";\" or \"#\" in it: put commas between names, and give each layer and comment its own line"
   other_list_mark   | "a name can't have any kind of comma, colon, semicolon or \"#\" in it: put a plain \",\" between names"
@@ -74,6 +76,9 @@ pub fn parse(bytes: [u8]) -> Line {
   if line.cut(':') is (label, some(list)) {
     if label.trim().equals_no_case_ascii("layers") { return :layers(parse_list(list)) }
     if label.trim().equals_no_case_ascii("species") { return :species(parse_list(list)) }
+    if label.cut(' ') is (keyword, some(codes)) and keyword.equals_no_case_ascii("species") {
+      return parse_coded_species(codes, list)
+    }
   }
 
   (first_word, rest) = line.cut(' ')
@@ -87,6 +92,13 @@ pub fn parse(bytes: [u8]) -> Line {
 }
 
 fn whole_number(digits: Str) -> Int? { Int.of(try digits.parse_digits(10)) }
+
+// Reads the two sides of "CAVU, ling: Calluna vulgaris".
+fn parse_coded_species(before_colon: Str, after_colon: Str) -> Line {
+  codes = parse_list(before_colon)
+  [species] = parse_list(after_colon) else fail Malformed.several_species
+  :coded_species(codes, species)
+}
 
 // Reads "North ridge: 50 points".
 fn parse_transect(text: Str) -> Line? {

@@ -24,8 +24,44 @@ test "a line that isn't in the notation is refused" {
   ) fails :bad_transect
 }
 
+test "a species may have one code or several" {
+  expect parse("species FEOV: Festuca ovina")
+    == :coded_species([name("FEOV")], name("Festuca ovina"))
+  expect parse(" SPECIES\tA 1 ,ling :Poa")
+    == :coded_species([name("A 1"), name("ling")], name("Poa"))
+  expect parse("species species: layers") == :coded_species([name("species")], name("layers"))
+  expect parse("7 species A: Poa") == :plants(7, name("species A"), [name("Poa")])
+  expect parse("species {each("A", "A, B")}: Poa, Carex") fails :several_species
+  expect parse(each("speciesA: Poa", "species, A: Poa", "layers A: ground")) fails :unknown
+}
+
+fn refusal_of(line: Str) -> Malformed? {
+  _ = parse(line) catch malformed { return malformed }
+  none
+}
+
+test "a code is refused for the same reasons as a species' name" {
+  typed = each(
+    "-",
+    "A,",
+    ",A",
+    "A; B",
+    "A # B",
+    "芒，白茅",
+    "Empty",
+    "skipped 2",
+    "none",
+    "(total)",
+    "(any plant)",
+    "(any layer)",
+  )
+  expect refusal_of("species: {typed}") is not none
+  expect refusal_of("species {typed}: Poa") == refusal_of("species: {typed}")
+  expect refusal_of("species POA, {typed}: Poa") == refusal_of("species: {typed}")
+}
+
 test "a slip isn't taken for a species" {
-  label = each("1 ground", "species")
+  label = each("1 ground", "species", "species POA")
   expect parse("{label}: {each("", "-", "Poa,", "Poa,,Carex")}") fails :missing_name
   expect parse("{label}: Poa{each("; Carex", ", shrub: Salix", " # grazed")}") fails :punctuation
   expect parse("{label}: {each("empty", "Skipped", "Poa, none", "none\u{2800}")}") fails :reserved

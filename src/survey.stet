@@ -47,7 +47,8 @@ type Draft {
   layers_line: Int? = none,
   layers: Map<Text, Text> = Map(),
   species: Map<Text, Text> = Map(),
-  listed_on: Map<Text, Int> = Map(),  // each listed species' line, or empty if there's no list
+  listed_on: Map<Text, Int> = Map(),  // each listed name's or code's line, or empty with no list
+  codes: Map<Text, Text> = Map(),     // the key of the species that each code stands for
   sections: List<Section> = [],
   heading_lines: Map<Text, Int> = Map(),
   mistakes: List<Mistake> = [],
@@ -85,6 +86,7 @@ fn Draft.add_line(edit self, bytes: [u8]) {
     :layers(layers) => @declare_layers(layers)
     _ if @layers_line is none => @lose_place(:layers_not_first)
     :species(species) => @list_species(species)
+    :coded_species(codes, species) => @list_coded_species(codes, species)
     :transect(name, length) => @start_transect(name, length)
     _ if @sections.is_empty() => @lose_place(:no_transect_yet)
     :plants(point, layer, species) => @note_plants(point, layer, species)
@@ -183,11 +185,27 @@ fn Draft.list_species(edit self, species: Names) {
     invariant (@mistakes.size == (old @mistakes).size) == are_new(old @listed_on, species[..at])
 
     _ = @species.get_or_insert(name.key, name.text)
-    if @listed_on.get(name.key) is some(first_line) {
-      @refuse(:repeated_species(name.text, first_line))
-    } else {
-      @listed_on[name.key] = @line
-    }
+    @add_to_list(name)
+  }
+}
+
+fn Draft.list_coded_species(edit self, codes: Names, species: Name) {
+  if not @sections.is_empty() { return @lose_place(:species_too_late) }
+  for code in codes {
+    // A repeat is refused, and keeps its first meaning.
+    if not @listed_on.has(code.key) { @codes[code.key] = species.key }
+    @add_to_list(code)
+  }
+
+  @list_species([species])
+}
+
+// Codes and names share one list, so that no entry can be read in two ways.
+fn Draft.add_to_list(edit self, name: Name) {
+  if @listed_on.get(name.key) is some(first_line) {
+    @refuse(:repeated_species(name.text, first_line))
+  } else {
+    @listed_on[name.key] = @line
   }
 }
 
@@ -270,10 +288,10 @@ fn Draft.note_plants(edit self, point: Int, layer: Name, species: Names) {
       }
     }
 
-    _ = @species.get_or_insert(name.key, name.text)
+    plant = Plant { layer: layer.key, species: @codes.get(name.key) else name.key }
+    _ = @species.get_or_insert(plant.species, name.text)
     edit section = @sections.last() else panic("a transect has been started")
     length = section.transect.length
-    plant = Plant { layer: layer.key, species: name.key }
     var already_noted_on: Int? = none
     section.transect.note(point, plant, @line) catch refusal {
       match refusal {

@@ -204,3 +204,64 @@ test "a line that's refused for its layer or its point gets no message about the
       "line 7: point 2 was already recorded as empty on line 6",
     ]
 }
+
+test "a code and its species' name are one species, so two of them at a point are a duplicate" {
+  (first, again) =
+    (each("CAVU", "ling", "Calluna vulgaris"), each("cavu", "Ling", "Calluna vulgaris"))
+  expect complaints([
+    layers,
+    "species CAVU, ling: Calluna vulgaris",
+    heading,
+    "1 ground: {first}",
+    "1 shrub: {again}",
+    "1 ground: {again}",
+    "2 ground: {first}, {again}",
+  ])
+    == [
+      "line 6: duplicate: \"{again}\" in layer \"ground\" at point 1 was already noted on line 4",
+      "line 7: duplicate: \"{again}\" in layer \"ground\" at point 2 was already noted earlier on line 7",
+    ]
+}
+
+test "nothing is listed twice, as a code or as a name, on one line or two" {
+  expect complaints([
+    layers,
+    "species: Ivy",
+    "species POAN: Poa annua",
+    "species ivy: Hedera helix",
+    "species PA: poa annua",
+    "species X: poan",
+    "species A1, a 1: Zea mays",
+    "species oak: OAK",
+  ])
+    == [
+      `line 4: "ivy" was already listed on line 2`,
+      `line 5: "poa annua" was already listed on line 3`,
+      `line 6: "poan" was already listed on line 3`,
+      `line 7: "a 1" was already listed on line 7`,
+      `line 8: "OAK" was already listed on line 8`,
+    ]
+}
+
+test "a repeated code keeps its first meaning, and the rest of its line is listed" {
+  expect complaints([
+    layers,
+    "species CAVU: Calluna vulgaris",
+    "species CAVU, sedge: Carex vulpina",
+    heading,
+    "1 ground: CAVU, Carex vulpina",
+    "2 ground: CAVU, sedge, Calluna vulgaris",
+  ])
+    == [
+      `line 3: "CAVU" was already listed on line 2`,
+      `line 6: duplicate: "Calluna vulgaris" in layer "ground" at point 2 was already noted earlier on line 6`,
+    ]
+}
+
+test "codes are given after the layers, and before the first transect" {
+  coded = "species POAN: Poa annua"
+  expect complaints([coded, layers, heading])
+    == [`line 1: declare the layers first, as in "layers: ground, shrub, canopy"`]
+  expect complaints([layers, heading, "1 ground: POAN", coded, "1 ground: POAN"])
+    == ["line 4: list the species before the first transect"]
+}
