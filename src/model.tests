@@ -3,7 +3,8 @@ import random
 import server/scenarios { CommandResult, run_command }
 import ./main
 import ./tallies {
-  Fieldwork, Layer, Line, Names, Slip, Species, Style, Typed, layer_text, site_text, species_text,
+  Checklist, Fieldwork, Layer, Line, Names, Slip, Species, Style, Typed, layer_text, site_text,
+  species_text,
 }
 
 type Styles = List<Style> where it.size <= 3
@@ -20,6 +21,33 @@ fn notes(line: Line, point: Int, layer: Layer, species: Species) -> Bool {
     and noted_point == point
     and noted_layer.name == layer
     and names.any(typed => typed.name == species)
+}
+
+// What a line puts on the list, from left to right.
+fn listed_by(line: Line) -> List<Typed<Species>> {
+  match line {
+    :species(names) => names
+    :coded(codes, species) => codes + [species]
+    else => []
+  }
+}
+
+// The species that an entry stands for, by the first line that lists it.
+fn meaning(lines: [Line], name: Species) -> Species {
+  first = lines.first_where(line => listed_by(line).any(typed => typed.name == name))
+  if first is some(:coded(_, species)) { species.name } else { name }
+}
+
+// The tally as it would be typed without codes.
+fn in_full(lines: [Line]) -> List<Line> {
+  lines.map(line => match line {
+    :coded(_, species) => Line.species([species])
+    :plants(point, layer, names) => Line.plants(point, layer, names.map(typed => Typed {
+      ..typed,
+      name: meaning(lines, typed.name),
+    }))
+    else => line
+  })
 }
 
 // A list comes before any entry, so its spelling is the first.
@@ -79,7 +107,8 @@ fn expected_section(lines: [Line], at: Int) -> Text {
   text
 }
 
-fn expected_report(lines: [Line]) -> Text {
+fn expected_report(as_typed: [Line]) -> Text {
+  lines = in_full(as_typed)
   var sections = List<Text>()
   for at, line in lines {
     if line is :heading(_, _) { sections.push(expected_section(lines, at)) }
@@ -151,7 +180,8 @@ fn expected_block(lines: [Line], walks: [(Int, Int)], title: Str, layers: [Layer
   text + expected_row(title, "(total)", totals) + expected_row(title, "(any plant)", vegetated)
 }
 
-fn expected_summary(lines: [Line]) -> Text {
+fn expected_summary(as_typed: [Line]) -> Text {
+  lines = in_full(as_typed)
   var walks = List<(Int, Int)>(), left_out = "", length_in_all = 0
   for at, line in lines {
     :heading(site, length) = line else continue
@@ -192,6 +222,7 @@ data Fact { line: Int, point: Int, status: Text, plant: (Layer, Species)? = none
 
 // The complaints about line `number`, which records a point. What it gets right joins the facts.
 fn record_problems(
+  earlier: [Line],
   line: Line,
   number: Int,
   length: Int,
@@ -216,7 +247,7 @@ fn record_problems(
         problems.push("\"{species_text(typed)}\" isn't one of the listed species")
       }
 
-      plant = (layer.name, typed.name)
+      plant = (layer.name, meaning(earlier, typed.name))
       if facts.first_where(fact => fact.point == point and fact.plant == plant) is some(first) {
         entry = "\"{species_text(typed)}\" in layer \"{layer_text(layer)}\" at point {point}"
         place = if first.line == number { "earlier on" } else { "on" }
@@ -239,8 +270,8 @@ fn disorder(earlier: [Line], line: Line) -> Text? {
     :garbled(garble) => garble.message
     :layers(_) => "the layers were already declared on line {try layers_at + 1}"
     _ if layers_at is none => `declare the layers first, as in "layers: ground, shrub, canopy"`
-    :species(_) if has_started => "list the species before the first transect"
-    :species(_) | :heading(_, _) => none
+    :species(_) | :coded(_, _) if has_started => "list the species before the first transect"
+    :species(_) | :coded(_, _) | :heading(_, _) => none
     _ if has_started => none
     else => `start a transect before its points, as in "transect North: 50 points"`
   }
@@ -265,7 +296,7 @@ fn line_mistakes(lines: [Line]) -> List<Text> {
 
           declared.push(layer.name)
         }
-        :species(names) => for typed in names {
+        :species(_) | :coded(_, _) => for typed in listed_by(line) {
           if listed.first_where(((species, _)) => species == typed.name) is some((_, first)) {
             problems.push("\"{species_text(typed)}\" was already listed on line {first}")
           }
@@ -286,7 +317,7 @@ fn line_mistakes(lines: [Line]) -> List<Text> {
         :plants(_, layer, _) if not declared.has(layer.name) =>
           problems.push("\"{layer_text(layer)}\" isn't one of the declared layers")
         :plants(_, _, _) | :mark(_, _) =>
-          problems = record_problems(line, at + 1, length, listed, edit facts)
+          problems = record_problems(lines[..at], line, at + 1, length, listed, edit facts)
       }
     }
 
@@ -405,10 +436,23 @@ test "adding a list changes no figure, and moves no row" (work: Fieldwork, extra
   arguments = each("", "--site")
   scenarios.run(main.main, autostart: false, () => {
     unlisted = run_command(arguments, input: tallies.type_out(lines, []))
-    tallies.add_list(edit lines, extra, edit rng)
+    tallies.add_list(edit lines, extra, [], edit rng)
     listed = run_command(arguments, input: tallies.type_out(lines, []))
     expect unlisted.exit_code == 0 and listed.exit_code == 0
     expect with_plain_names(listed.stdout) == with_plain_names(unlisted.stdout)
+  })
+}
+
+test "typing codes gives the same answer as typing every name in full" (
+  work: Fieldwork,
+  list: Checklist,
+) with scenarios {
+  lines = tallies.sound_tally(Fieldwork { ..work, list })
+  arguments = each("", "--site")
+  scenarios.run(main.main, autostart: false, () => {
+    coded = run_command(arguments, input: tallies.type_out(lines, []))
+    expect coded.exit_code == 0
+    expect coded == run_command(arguments, input: tallies.type_out(in_full(lines), []))
   })
 }
 
@@ -419,7 +463,8 @@ test "repeating any entry is refused, with both lines" (work: Fieldwork, choice:
   if entries.is_empty() { return }
   at = lines.find(entries[Int(choice) % entries.size]) else panic("it's one of them")
   :plants(point, layer, names) = copy lines[at] else panic("it's an entry")
-  again = Typed { name: names[Int(choice) % names.size].name }
+  species = meaning(lines, names[Int(choice) % names.size].name)
+  again = Typed { name: each(Species.all.filter(name => meaning(lines, name) == species)) }
   end = at + 1 + body(lines, at).size
   lines.insert(end, :plants(point, layer, [again]))
 
@@ -466,7 +511,11 @@ test "every three lines under a heading get the model's outcome" with scenarios 
   world = small_world()
   start: List<Line> = [
     :layers([Typed { name: :ground }, Typed { name: :shrub }]),
-    each(Line.aside(:blank), Line.species([Typed { name: :ash }])),
+    each(
+      Line.aside(:blank),
+      Line.species([Typed { name: :ash }]),
+      Line.coded([Typed { name: :moss }], Typed { name: :ash }),
+    ),
     :heading(Typed { name: :ridge }, 2),
   ]
   lines = start + [each(world), each(world), each(world)]
@@ -477,6 +526,7 @@ test "every three lines above a heading get the model's outcome" with scenarios 
   ground = Typed { name: Layer.ground }
   ash = Typed { name: Species.ash }
   moss = Typed { name: Species.moss }
+  code = Typed { name: Species.a1 }
   world: List<Line> = [
     :aside(:comment),
     :layers([ground]),
@@ -484,8 +534,13 @@ test "every three lines above a heading get the model's outcome" with scenarios 
     :species([moss, ash]),
     :species([moss, moss]),
     :species([moss]),
+    :coded([ash], moss),
+    :coded([moss], ash),
+    :coded([code, code], ash),
+    :coded([code, moss], moss),
   ]
-  end: List<Line> = [:heading(Typed { name: :ridge }, 1), :plants(1, ground, [ash])]
+  entries: Names = each([ash], [code, ash, moss])
+  end: List<Line> = [:heading(Typed { name: :ridge }, 1), :plants(1, ground, entries)]
   lines = [each(world), each(world), each(world)] + end
   expect_outcome(tallies.type_out(lines, []), expected_outcome(lines))
 }

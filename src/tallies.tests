@@ -2,9 +2,12 @@
 import random
 
 // The cases are in the order of their names, ignoring case. An accent makes another species.
+// Any of them may serve as a code instead, and one is a layer's name too.
 pub table Species | title: Str {
+  a1              | "A1"
   ash             | "ash"
   carex           | "Carex sp. 2"
+  ground          | "ground"
   isoetes         | "Isoetes lacustris"
   isoetes_accent  | "Isoëtes lacustris"
   moss            | "мох"
@@ -55,6 +58,7 @@ pub table Garble     | text: Str              | message: Str {
   misspelled_heading | "transcet B: 2 points" | `expected "layers:", "species:", "transect" or a point's number`
   fraction           | "1.5 empty"            | "a point's number is a whole number, from 1 to the transect's last"
   trailing_comma     | "1 ground: ash,"       | "a name is missing, or has no letter or digit in it"
+  two_for_a_code     | "species A1: ash, мох" | "a line with a code lists just one species"
   lone_return        | "# a\r1 empty"         | "the line has a control character in it"
 }
 
@@ -67,6 +71,7 @@ pub type Line =
   | garbled(Garble)
   | layers(Layers)
   | species(Names)
+  | coded(codes: Names, species: Typed<Species>)
   | heading(site: Typed<Site>, length: Int)
   | plants(point: Int, layer: Typed<Layer>, species: Names)
   | mark(point: Int, Mark)
@@ -82,6 +87,7 @@ fn line_text(line: Line, style: Style) -> Text {
       "{keyword("layers", style)}{colon(style)}{listed(layers.map(layer_text), style)}"
     :species(species) =>
       "{keyword("species", style)}{colon(style)}{listed(species.map(species_text), style)}"
+    :coded(codes, species) => "{keyword("species", style)} {listed(codes.map(species_text), style)}{colon(style)}{species_text(species)}"
     :heading(site, length) => "{keyword("transect", style)} {site_text(site)}{colon(style)}{length} {keyword("points", style)}"
     :plants(point, layer, species) =>
       "{point} {layer_text(layer)}{colon(style)}{listed(species.map(species_text), style)}"
@@ -123,10 +129,13 @@ pub fn type_out(lines: [Line], styles: [Style]) -> Text {
 }
 
 // What a botanist found. Any of these can be written down as a tally that has no mistakes.
-pub data Fieldwork { layers: Layers, list: Names?, walks: Walks, asides: Asides, seed: u8 }
+pub data Fieldwork { layers: Layers, list: Checklist?, walks: Walks, asides: Asides, seed: u8 }
+pub data Checklist { extra: Names, codings: Codings }
+pub data Coding { code: Typed<Species>, species: Species }
 pub data Walk { spelling: Spelling, visits: Visits }
 pub type Visit = skipped | surveyed(Sightings)
 pub data Sighting { layer: u8, spelling: Spelling, species: Names }
+type Codings = List<Coding> where it.size <= 4
 type Walks = List<Walk> where 1 <= it.size <= 3
 type Visits = List<Visit> where 1 <= it.size <= 20
 type Sightings = List<Sighting> where it.size <= 6
@@ -139,38 +148,67 @@ pub fn sound_tally(work: Fieldwork) -> List<Line> {
     if not layers.any(earlier => earlier.name == layer.name) { layers.push(layer) }
   }
 
+  codings = if work.list is some(list) { without_clashes(list.codings) } else { [] }
   var lines: List<Line> = [:layers(layers)]
   for index, walk in work.walks {
     var records = List<Line>()
-    for at, visit in walk.visits { records.append(visit_lines(at + 1, visit, layers)) }
+    for at, visit in walk.visits { records.append(visit_lines(at + 1, visit, layers, codings)) }
     rng.shuffle(edit records)
     lines.push(:heading(Typed { name: Site.all[index], spelling: walk.spelling }, walk.visits.size))
     lines.append(records)
   }
 
-  if work.list is some(list) { add_list(edit lines, list, edit rng) }
+  if work.list is some(list) { add_list(edit lines, list.extra, codings, edit rng) }
   for aside in work.asides { lines.insert(rng.below(lines.size + 1), :aside(aside)) }
   lines
 }
 
+// Leaves out each coding that would put a name on the list twice.
+fn without_clashes(codings: [Coding]) -> List<Coding> {
+  var kept = List<Coding>(), codes = Set<Species>(), species = Set<Species>()
+  for coding in codings {
+    code = coding.code.name
+    if code == coding.species or species.has(code) or codes.has(code) or codes.has(coding.species) {
+      continue
+    }
+
+    codes.add(code)
+    species.add(coding.species)
+    kept.push(coding)
+  }
+
+  kept
+}
+
+fn meant_by(codings: [Coding], name: Species) -> Species {
+  codings.first_where(coding => coding.code.name == name)?.species else name
+}
+
 // Lists the `extra` species and every one that was noted, once each, on any number of lines.
-pub fn add_list(edit lines: List<Line>, extra: Names, edit rng: random.Rng) {
+pub fn add_list(edit lines: List<Line>, extra: Names, codings: [Coding], edit rng: random.Rng) {
   var names: List<Typed<Species>> = extra, seen = Set<Species>()
   for line in lines {
     if line is :plants(_, _, noted) { names.extend(noted) }
   }
 
+  for edit typed in names { typed.name = meant_by(codings, typed.name) }
   names.retain(typed => seen.add(typed.name))
   rng.shuffle(edit names)
-  for part in names.chunks(1 + rng.below(4)) {
-    lines.insert(after_layers(lines), :species(copy part))
+  var list = List<Line>(), uncoded = List<Typed<Species>>()
+  for typed in names {
+    codes = codings.filter(coding => coding.species == typed.name).map(coding => coding.code)
+    if codes.is_empty() { uncoded.push(typed) } else { list.push(:coded(codes, typed)) }
   }
+
+  for part in uncoded.chunks(1 + rng.below(4)) { list.push(:species(copy part)) }
+  rng.shuffle(edit list)
+  for line in list { lines.insert(after_layers(lines), line) }
 }
 
 fn after_layers(lines: [Line]) -> Int { (lines.find_where(line => line is :layers(_)) else -1) + 1 }
 
 // The lines that record a point. A species that repeats an earlier one in its layer is left out.
-fn visit_lines(point: Int, visit: Visit, layers: [Typed<Layer>]) -> List<Line> {
+fn visit_lines(point: Int, visit: Visit, layers: [Typed<Layer>], codings: [Coding]) -> List<Line> {
   :surveyed(sightings) = visit else return [:mark(point, :skipped)]
   if sightings.is_empty() { return [:mark(point, :empty)] }
 
@@ -179,7 +217,7 @@ fn visit_lines(point: Int, visit: Visit, layers: [Typed<Layer>]) -> List<Line> {
     layer = layers[Int(sighting.layer) % layers.size].name
     var species = List<Typed<Species>>()
     for typed in sighting.species {
-      if seen.add((layer, typed.name)) { species.push(typed) }
+      if seen.add((layer, meant_by(codings, typed.name))) { species.push(typed) }
     }
 
     if species.is_empty() { continue }
@@ -202,6 +240,8 @@ pub type Slip =
   | change_layers(Layers)
   | list_more(Names)
   | list_anywhere(Names)
+  | code_more(Names, Typed<Species>)
+  | code_anywhere(Names, Typed<Species>)
 
 type Number = Int where 0 <= it <= 21
 
@@ -231,6 +271,8 @@ pub fn make_slip(edit lines: List<Line>, slip: Slip, edit rng: random.Rng) {
       lines[lines.find_where(line => line is :layers(_)) else at] = :layers(layers)
     :list_more(names) => lines.insert(after_layers(lines), :species(names))
     :list_anywhere(names) => lines.insert(elsewhere, :species(names))
+    :code_more(codes, species) => lines.insert(after_layers(lines), :coded(codes, species))
+    :code_anywhere(codes, species) => lines.insert(elsewhere, :coded(codes, species))
   }
 }
 
