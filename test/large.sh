@@ -36,6 +36,17 @@ grep -vx 'species: Carex sp\. 49999' listed | "$PROGRAM" > out 2> err || code=$?
 [ ! -s out ]
 printf 'tally: line %d: "Carex sp. 49999" isn'\''t one of the listed species\n' 225000 225001 | cmp - err
 
+# Nor does giving each species two codes, and typing them at most of the points.
+awk 'NR % 3 == 0 { sub(/Poa/, "P"); sub(/Carex sp\. /, "C") }
+NR % 3 == 1 { sub(/Poa/, "grass"); sub(/Carex sp\. /, "sedge ") }
+{ print }
+NR == 1 {
+  print "species P, grass: Poa"
+  for (n = 0; n < 50000; n++) print "species C" n ", sedge " n ": Carex sp. " n
+}' in > coded
+"$PROGRAM" coded > coded_out
+cmp listed_out coded_out
+
 # A duplicate is found however far it is from the first entry.
 echo '2 ground: Poa' >> in
 code=0
