@@ -23,6 +23,7 @@ spec fn is_handled(before: Draft, after: Draft, line: Line) -> Bool {
     and after.has_lost_place == (before.has_lost_place or is_misplaced(before, line))
     and (if point_of(line) is not none { keeps_entries(before.sections, after.sections) })
     and keeps_list(before, after, line)
+    and keeps_codes(before, after, line)
     and if fits(before, line) {
       records_entries(before, after, line) and records_names(before, after, line)
     }
@@ -51,10 +52,21 @@ spec fn keeps_entries(before: [Section], after: [Section]) -> Bool {
 
 // Only the list's own lines add to it, so a slip is still off the list the next time it's typed.
 spec fn keeps_list(before: Draft, after: Draft, line: Line) -> Bool {
-  if line is :species(species) and not is_misplaced(before, line) {
-    adds_to_list(before.listed_on, after.listed_on, species, after.line)
+  match line {
+    :species(species) if not is_misplaced(before, line) =>
+      adds_to_list(before.listed_on, after.listed_on, species, after.line)
+    :coded_species(codes, species) if not is_misplaced(before, line) =>
+      adds_to_list(before.listed_on, after.listed_on, codes + [species], after.line)
+    else => identical(after.listed_on, before.listed_on)
+  }
+}
+
+// Only a code's own line gives it a meaning, and only if it's new to the list.
+spec fn keeps_codes(before: Draft, after: Draft, line: Line) -> Bool {
+  if line is :coded_species(codes, species) and not is_misplaced(before, line) {
+    adds_codes(before, after.codes, codes, species)
   } else {
-    identical(after.listed_on, before.listed_on)
+    identical(after.codes, before.codes)
   }
 }
 
@@ -77,7 +89,9 @@ spec fn fits(draft: Draft, line: Line) -> Bool {
       and draft.layers.has(layer.key)
       and takes_plants(section.transect, point)
       and not species.any(name => is_off_list(draft, name))
-      and every at in 0..species.size { not is_repeat(section.transect, point, layer, species, at) }
+      and every at in 0..species.size {
+        not is_repeat(draft.codes, section.transect, point, layer, species, at)
+      }
   }
 }
 
@@ -93,18 +107,39 @@ spec fn takes_plants(transect: Transect, point: Int) -> Bool {
   1 <= point <= transect.length and not is_marked_bare(transect, point)
 }
 
-spec fn lists(layer: Name, species: [Name], plant: Plant) -> Bool {
-  plant.layer == layer.key and any name in species { name.key == plant.species }
+// The key of the species that an entry means, whether it's a code or a full name.
+spec fn species_key(codes: Codes, name: Name) -> Text { codes.get(name.key) else name.key }
+
+spec fn plant_of(codes: Codes, layer: Name, name: Name) -> Plant {
+  Plant { layer: layer.key, species: species_key(codes, name) }
+}
+
+spec fn lists(codes: Codes, layer: Name, species: [Name], plant: Plant) -> Bool {
+  plant.layer == layer.key and any name in species { species_key(codes, name) == plant.species }
 }
 
 // Whether `species[at]` was noted already, by an earlier line or earlier in the same list.
-spec fn is_repeat(transect: Transect, point: Int, layer: Name, species: [Name], at: Int) -> Bool {
-  plant = Plant { layer: layer.key, species: species[at].key }
-  noted_on(transect, point, plant) is not none or lists(layer, species[..at], plant)
+spec fn is_repeat(
+  codes: Codes,
+  transect: Transect,
+  point: Int,
+  layer: Name,
+  species: [Name],
+  at: Int,
+) -> Bool {
+  plant = plant_of(codes, layer, species[at])
+  noted_on(transect, point, plant) is not none or lists(codes, layer, species[..at], plant)
 }
 
-spec fn duplicate(transect: Transect, point: Int, layer: Name, name: Name, line: Int) -> Problem {
-  first_line = noted_on(transect, point, Plant { layer: layer.key, species: name.key }) else line
+spec fn duplicate(
+  codes: Codes,
+  transect: Transect,
+  point: Int,
+  layer: Name,
+  name: Name,
+  line: Int,
+) -> Problem {
+  first_line = noted_on(transect, point, plant_of(codes, layer, name)) else line
   :duplicate(point, layer.text, name.text, first_line)
 }
 
@@ -125,8 +160,8 @@ spec fn keeps_refusals(before: Draft, after: Draft, line: Line) -> Bool {
       keeps_point_refusal(transect, after, point)
     :plants(point, layer, species) => every at, name in species {
       (if is_off_list(before, name) { has_mistake(after, :unlisted_species(name.text)) })
-        and if is_repeat(transect, point, layer, species, at) {
-          has_mistake(after, duplicate(transect, point, layer, name, after.line))
+        and if is_repeat(before.codes, transect, point, layer, species, at) {
+          has_mistake(after, duplicate(before.codes, transect, point, layer, name, after.line))
         }
     }
   }
@@ -143,10 +178,11 @@ spec fn keeps_point_refusal(transect: Transect, after: Draft, point: Int) -> Boo
 // One thing that a line can say about a point.
 spec type Entry = plant(point: Int, Plant) | empty(point: Int) | skipped(point: Int)
 
-spec fn says(line: Line, entry: Entry) -> Bool {
+spec fn says(codes: Codes, line: Line, entry: Entry) -> Bool {
   match entry {
-    :plant(number, plant) =>
-      line is :plants(point, layer, species) and point == number and lists(layer, species, plant)
+    :plant(number, plant) => line is :plants(point, layer, species)
+      and point == number
+      and lists(codes, layer, species, plant)
     :empty(number) => line is :empty(point) and point == number
     :skipped(number) => line is :skipped(point) and point == number
   }
@@ -182,7 +218,7 @@ spec fn records_entries(before: Draft, after: Draft, line: Line) -> Bool {
     )
       and every entry: Entry {
         entered_on(after.sections[current].transect, entry)
-          == if says(line, entry) {
+          == if says(before.codes, line, entry) {
             after.line
           } else {
             entered_on(before.sections[current].transect, entry)
@@ -213,10 +249,11 @@ spec fn records_names(before: Draft, after: Draft, line: Line) -> Bool {
   } else {
     after.layers_line == before.layers_line and identical(after.layers, before.layers)
   })
-    and (if line is :species(species) | :plants(_, _, species) {
-      adds_spellings(before.species, after.species, species)
-    } else {
-      identical(after.species, before.species)
+    and (match line {
+      :species(species) => adds_spellings(Map(), before.species, after.species, species)
+      :coded_species(_, species) => adds_spellings(Map(), before.species, after.species, [species])
+      :plants(_, _, species) => adds_spellings(before.codes, before.species, after.species, species)
+      else => identical(after.species, before.species)
     })
     and every key: Text {
       after.heading_lines.has(key)
@@ -230,9 +267,15 @@ spec fn has_layers(draft: Draft, layers: [Name]) -> Bool {
   }
 }
 
-spec fn adds_spellings(before: Map<Text, Text>, after: Map<Text, Text>, names: [Name]) -> Bool {
+spec fn adds_spellings(
+  codes: Codes,
+  before: Map<Text, Text>,
+  after: Map<Text, Text>,
+  names: [Name],
+) -> Bool {
   every key: Text {
-    after.get(key) == (before.get(key) else names.first_where(name => name.key == key)?.text)
+    after.get(key)
+      == (before.get(key) else names.first_where(name => species_key(codes, name) == key)?.text)
   }
 }
 
@@ -245,5 +288,12 @@ spec fn adds_to_list(
   every key: Text {
     after.get(key)
       == (before.get(key) else if names.any(name => name.key == key) { line } else { none })
+  }
+}
+
+spec fn adds_codes(before: Draft, after: Codes, codes: [Name], species: Name) -> Bool {
+  every key: Text {
+    is_new = not before.listed_on.has(key) and codes.any(code => code.key == key)
+    after.get(key) == if is_new { species.key } else { before.codes.get(key) }
   }
 }

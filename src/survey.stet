@@ -41,6 +41,9 @@ spec fn has_known_names(
 
 pub type Rejected = mistakes(List<Mistake>) | no_transects
 
+// For each code's key, the key of the species that it stands for.
+type Codes = Map<Text, Text>
+
 // What the lines so far have recorded, and their mistakes.
 type Draft {
   line: Int = 0,
@@ -48,7 +51,7 @@ type Draft {
   layers: Map<Text, Text> = Map(),
   species: Map<Text, Text> = Map(),
   listed_on: Map<Text, Int> = Map(),  // each listed name's or code's line, or empty with no list
-  codes: Map<Text, Text> = Map(),     // the key of the species that each code stands for
+  codes: Codes = Map(),
   sections: List<Section> = [],
   heading_lines: Map<Text, Int> = Map(),
   mistakes: List<Mistake> = [],
@@ -59,6 +62,12 @@ type Draft {
 }
   // A mistake is never dropped or rewritten.
   claim every method { (old @mistakes).is_prefix_of(@mistakes) }
+
+  // A code never comes to stand for another species, even in a tally that's refused.
+  claim every code, _ in @codes { @listed_on.has(code) }
+  claim every method {
+    every code, species in old @codes { @codes.get(code) == species }
+  }
 
   // Lines are only passed over once the tally is sure to be refused.
   claim if @has_lost_place { not @mistakes.is_empty() }
@@ -180,33 +189,42 @@ fn Draft.list_species(edit self, species: Names) {
   if not @sections.is_empty() { return @lose_place(:species_too_late) }
   for at, name in species {
     invariant (old @mistakes).is_prefix_of(@mistakes)
-    invariant adds_spellings(old @species, @species, species[..at])
+    invariant adds_spellings(Map(), old @species, @species, species[..at])
     invariant adds_to_list(old @listed_on, @listed_on, species[..at], @line)
     invariant (@mistakes.size == (old @mistakes).size) == are_new(old @listed_on, species[..at])
 
     _ = @species.get_or_insert(name.key, name.text)
-    @add_to_list(name)
+    _ = @add_to_list(name)
   }
 }
 
 fn Draft.list_coded_species(edit self, codes: Names, species: Name) {
+  proved require @layers_line is not none
+  claim is_handled(old self, self, :coded_species(codes, species))
+
   if not @sections.is_empty() { return @lose_place(:species_too_late) }
-  for code in codes {
-    // A repeat is refused, and keeps its first meaning.
-    if not @listed_on.has(code.key) { @codes[code.key] = species.key }
-    @add_to_list(code)
+  for at, code in codes {
+    invariant (old @mistakes).is_prefix_of(@mistakes)
+    invariant adds_codes(old self, @codes, codes[..at], species)
+    invariant adds_to_list(old @listed_on, @listed_on, codes[..at], @line)
+    invariant (@mistakes.size == (old @mistakes).size) == are_new(old @listed_on, codes[..at])
+
+    if @add_to_list(code) { @codes[code.key] = species.key }
   }
 
   @list_species([species])
 }
 
-// Codes and names share one list, so that no entry can be read in two ways.
-fn Draft.add_to_list(edit self, name: Name) {
+// Codes and names share one list, so that no entry can be read in two ways. Returns false for a
+// repeat, which is refused and keeps its first meaning.
+fn Draft.add_to_list(edit self, name: Name) -> Bool {
   if @listed_on.get(name.key) is some(first_line) {
     @refuse(:repeated_species(name.text, first_line))
-  } else {
-    @listed_on[name.key] = @line
+    return false
   }
+
+  @listed_on[name.key] = @line
+  true
 }
 
 fn Draft.start_transect(edit self, name: Name, length: PointCount) {
@@ -265,20 +283,20 @@ fn Draft.note_plants(edit self, point: Int, layer: Name, species: Names) {
     invariant every plant: Plant {
       noted_on(@sections[current].transect, point, plant)
         == (noted_on(before, point, plant)
-          else if lists(layer, species[..at], plant) { @line } else { none })
+          else if lists(@codes, layer, species[..at], plant) { @line } else { none })
     }
 
-    invariant adds_spellings(old @species, @species, species[..at])
+    invariant adds_spellings(@codes, old @species, @species, species[..at])
 
     // Each repeat so far is a mistake, as is each name that's off the list, and nothing else is.
     invariant (@mistakes.size == (old @mistakes).size) == every done in 0..at {
-      not is_repeat(before, point, layer, species, done)
+      not is_repeat(@codes, before, point, layer, species, done)
         and not is_off_list(old self, species[done])
     }
 
     invariant every done in 0..at {
-      if is_repeat(before, point, layer, species, done) {
-        has_mistake(self, duplicate(before, point, layer, species[done], @line))
+      if is_repeat(@codes, before, point, layer, species, done) {
+        has_mistake(self, duplicate(@codes, before, point, layer, species[done], @line))
       }
     }
 
