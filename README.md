@@ -30,6 +30,7 @@ its reader went away, as `head` does).
 |-|-|
 | `layers: A, B` | Declares the layers, once, before any transect. |
 | `species: A, B` | Lists the species, on any number of lines between the layers and the first transect. Optional. |
+| `species CODE, CODE: NAME` | Lists one species and gives it one code or more, wherever a `species:` line may stand. |
 | `transect NAME: N points` | Starts a transect, whose points are numbered from 1 to N. |
 | `POINT LAYER: SPECIES, SPECIES` | These touched the point in that layer. Leave out a layer where nothing did. |
 | `POINT empty` | Nothing grew in any layer. The point counts as surveyed. |
@@ -67,6 +68,27 @@ mistake:
 
 The report spells a species as the list does, and gives it a row only where it was noted. So one
 checklist can serve for many tallies.
+
+## Field codes
+The list can give a species a code, or several with commas between them:
+
+    layers: ground, shrub
+    species FEOV: Festuca ovina
+    species CAVU, ling: Calluna vulgaris
+    species: Thymus praecox
+
+    transect Bank: 2 points
+    1 ground: FEOV, Thymus praecox
+    2 ground: Festuca ovina, ling
+
+Both kinds of line make one list, so once there's a code, every species has to be listed. At a point,
+type any of a species' codes or its full name. They're all one species, so `1 ground: ling, CAVU` is a
+duplicate. The report and the summary show the full name, and ties go by it.
+
+A code follows the rules for a species' name, and a line with a code lists just one species. Nothing
+may be on the list twice, as a code or as a name. Add `species CAVU: Carex vulpina` as line 5, and it says:
+
+    tally: line 5: "CAVU" was already listed on line 3
 
 ## The report
     Transect North ridge: 5 points surveyed (including 1 empty), 1 skipped
@@ -127,16 +149,18 @@ begins, and which spellings are one name.
 
 **Proved, of the tally:**
 - In an accepted tally, each transect has every entry under its heading, and no other.
-- No accepted tally notes a species twice in one layer at one point, on one line or on two. Each of
-  its points is recorded, as just one of vegetated, empty and skipped.
-- If an accepted tally has a list of species, every entry is on it. The report names no other
-  species, and spells each as the list does.
+- No accepted tally notes a species twice in one layer at one point, on one line or on two, by code
+  or in full. Each of its points is recorded, as just one of vegetated, empty and skipped.
+- If an accepted tally has a list of species, every entry is on it, as a name or a code. The report
+  names no other species, and spells each as the list does.
+- In an accepted tally, no code stands for two species, or is a listed name too. An entry that's a code
+  counts as the species on that code's line, and any other counts as itself. No code gets a row.
 - A line that can't be read is a mistake. Until such a line, or one that's out of place, each
   duplicate of a recorded entry is a mistake that gives both lines. So is marking a point that's
   already recorded, or noting a plant at an empty or skipped one. Each entry that's off the list is a
-  mistake that gives its line and its name, and listing a species twice is a mistake too. So is an
-  undeclared layer or a point out of range. A line that's refused for its layer or its point may get
-  only that mistake.
+  mistake that gives its line and its name, and listing a name or a code twice is a mistake too. So is
+  an undeclared layer or a point out of range. A line that's refused for its layer or its point may
+  get only that mistake.
 - A line that breaks no rule gets no mistake, so a species may recur in another layer, point or
   transect. A tally with no mistakes, at least one transect and no point left out is accepted.
 - A mistake is never dropped. Once the input has been read, each one's message is sent to standard
@@ -172,16 +196,17 @@ code. They catch a later slip, but it's the tests that say that the layout is ri
 **Only tested:**
 - Splitting the input into lines, and handing each one over.
 - Reading the notation, refusing remarks such as `skipped (flooded)` and labels such as `(any plant)`,
-  and telling when two spellings are one name.
-- That adding a list of an accepted tally's species changes no figure.
+  refusing two species on a line with a code, and telling when two spellings are one name.
+- That adding a list of an accepted tally's species changes no figure, and that typing codes gives the
+  very same report as typing the full names.
 - Lining up the table's columns, which a library does.
 - The wording and order of the messages, and which one a misplaced line or a repeated name gets.
 - In a tally that's refused anyway, what a line with a mistake adds for later ones to clash with.
 
 The tests compare the command's report, summary, messages and exit code with an independent model.
-They draw tallies with several transects, varied spellings, lists, comments and slips anywhere, and
-try every three lines from a small set. Scripts run a tally of 200,000 points, with and without a
-list, and sum up a site of 20,600 transects.
+They draw tallies with several transects, varied spellings, lists, codes, comments and slips anywhere,
+and try every three lines from a small set. Scripts run a tally of 200,000 points, with and without a
+list and codes, and sum up a site of 20,600 transects.
 
 **Checked at run time:** overflow of the counts, and a few lookups and assumptions in the program.
 If one failed, it would stop without a report. That isn't proved impossible, though damaged input is

@@ -10,15 +10,17 @@ import ./survey { Reader, Rejected, Survey }
 // Prints each species' cover, by transect and layer, from a tally such as this:
 //
 //     layers: ground, shrub, canopy
-//     species: Festuca ovina, Calluna vulgaris
+//     species: Festuca ovina, Thymus praecox
+//     species CAVU, ling: Calluna vulgaris
 //     transect North ridge: 3 points
 //     1 ground: Festuca ovina, Calluna vulgaris
-//     1 shrub: Calluna vulgaris
+//     1 shrub: CAVU
 //     2 empty
 //     3 skipped
 //
 // Empty points count as surveyed, and skipped points don't.
 // The list of species is optional, but without it a typo counts as another species.
+// A species may have codes, such as CAVU and ling, to type in place of its name.
 data Options {
   file: cli.FileOrDash?,  // the tally, or standard input if it's - or left out
   site: Bool,             // print one summary of the whole site, in place of the transects' reports

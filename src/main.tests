@@ -281,6 +281,7 @@ test "no input, a missing file and help" with scenarios {
     expect run_command("x")
       == CommandResult { exit_code: 2, stderr: "tally: \"x\": no such file or folder\n" }
     expect run_command("--help").stdout.contains("transect North ridge: 3 points")
+    expect run_command("--help").stdout.contains("species CAVU, ling: Calluna vulgaris")
   })
 }
 
