@@ -302,7 +302,6 @@ proof fn repeats_stay_out(before: Draft, after: Draft, lines: [Line], line: Line
   claim every one in lines + [line] { lists_each_once(after.codes, one) }
 
   if line is :coded_species(_, _) { no_entry_yet(before, lines) }
-  prove lists_each_once(after.codes, line)
 }
 
 // A transect has each entry from just one line, and a point has just one status.

@@ -188,7 +188,6 @@ fn Draft.list_species(edit self, species: Names) {
 
   if not @sections.is_empty() { return @lose_place(:species_too_late) }
   for at, name in species {
-    invariant (old @mistakes).is_prefix_of(@mistakes)
     invariant adds_spellings(Map(), old @species, @species, species[..at])
     invariant adds_to_list(old @listed_on, @listed_on, species[..at], @line)
     invariant (@mistakes.size == (old @mistakes).size) == are_new(old @listed_on, species[..at])
@@ -204,7 +203,6 @@ fn Draft.list_coded_species(edit self, codes: Names, species: Name) {
 
   if not @sections.is_empty() { return @lose_place(:species_too_late) }
   for at, code in codes {
-    invariant (old @mistakes).is_prefix_of(@mistakes)
     invariant adds_codes(old self, @codes, codes[..at], species)
     invariant adds_to_list(old @listed_on, @listed_on, codes[..at], @line)
     invariant (@mistakes.size == (old @mistakes).size) == are_new(old @listed_on, codes[..at])
