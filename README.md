@@ -43,8 +43,8 @@ between names. NOTES.md says just when two spellings are one name. A remark goes
 or `empty`.
 
 A tally has no end line, so a file that's cut short can go unnoticed. It's refused only if what's
-left has a mistake, such as an unrecorded point. Whole transects, or the last point's last entries,
-can be lost without warning.
+left has a mistake, such as an unrecorded point. Whole transects can be lost without warning, and so
+can any entries at points that are already recorded, even a whole layer's.
 
 ## List your species
 **Without a list, any name is a species.** A typo such as `Festuca ovna`, another spelling such as
@@ -144,8 +144,9 @@ species counts once at a point, however many layers it touched. No species or la
 these three labels as its name.
 
 ## What's proved and what's tested
-The proofs start once a line has been read. They take on trust where one name ends and the next
-begins, and which spellings are one name.
+The proofs don't cover working out what a line of text says: its kind, its numbers and its names. Nor
+do they cover which spellings are one name, or how names are sorted. All that follows relies on those
+jobs, which are only tested. REVIEWS.md lists the bugs that have been found in them.
 
 **Proved, of the tally:**
 - In an accepted tally, each transect has every entry under its heading, and no other.
@@ -155,12 +156,12 @@ begins, and which spellings are one name.
   names no other species, and spells each as the list does.
 - In an accepted tally, no code stands for two species, or is a listed name too. An entry that's a code
   counts as the species on that code's line, and any other counts as itself. No code gets a row.
-- A line that can't be read is a mistake. Until such a line, or one that's out of place, each
-  duplicate of a recorded entry is a mistake that gives both lines. So is marking a point that's
-  already recorded, or noting a plant at an empty or skipped one. Each entry that's off the list is a
-  mistake that gives its line and its name, and listing a name or a code twice is a mistake too. So is
-  an undeclared layer or a point out of range. A line that's refused for its layer or its point may
-  get only that mistake.
+- A line that can't be understood, or is out of place, is a mistake. Up to the first such line:
+  - A duplicate is a mistake that gives both lines. So is marking a point as empty or skipped when it's
+    already recorded, or noting a plant at an empty or skipped one.
+  - An entry that's off the list is a mistake that gives its line. So is an undeclared layer, a point
+    out of range, or a name or a code that's listed twice.
+  - A line with a wrong layer or point may get just that one mistake.
 - A line that breaks no rule gets no mistake, so a species may recur in another layer, point or
   transect. A tally with no mistakes, at least one transect and no point left out is accepted.
 - A mistake is never dropped. Once the input has been read, each one's message is sent to standard
@@ -171,37 +172,37 @@ begins, and which spellings are one name.
   percent, and never over 100%. Each species that was noted in a layer has exactly one row, and the
   commonest comes first.
 - A layer's total is the sum of the exact covers, rounded once and never capped.
-- The table's cells spell those very figures, beside the right layer and species.
+- The table shows those figures, beside the right layer and species.
 - A heading gives the true numbers of surveyed, empty and skipped points. Empty points are among
   those surveyed, and the surveyed and skipped add up to the transect's length.
 - Standard output gets the accepted tally's report, or with `--site` its summary, and nothing else,
-  apart from `--help`. The exit code is 0 only if all of it was written. Input that fails partway
-  gets neither.
+  apart from `--help`. The exit code is 0 only if all of it was written.
+- If reading the input fails with an error, no figures are printed. A file or a pipe that just ends
+  early gives no such error.
 
 **Proved, of the site summary:**
 - Each row is worked from one cover for each surveyed transect, all of the same weight, even where the
   species is absent or every point is empty. A wholly skipped transect adds nothing to any row.
 - Found counts those covers that are above zero. Mean, SE, Lowest and Highest are the exact values to
   the nearest tenth of a percent, with a tie going up, for any number and lengths of transects.
+- There's a block of rows for each declared layer, and then `(any layer)` if there are two or more.
+  Each species that was noted there has exactly one row in it, and the highest exact mean comes first.
 - A point counts once for a species and once for `(any plant)`, so their Mean, Lowest and Highest are
   never over 100%. A transect's total is the sum of its species' covers in the block, and isn't capped.
-- Each species that was noted at a block's height has exactly one row in it. They go by exact mean,
-  and then by name. The blocks are the declared layers, and then `(any layer)` if there are two or more.
-- The cells spell those very figures, beside the right layer and species. The heading gives the true
+- The table shows those figures, beside the right layer and species. The heading gives the true
   numbers of transects and points, and just the wholly skipped transects are named as left out.
 
-The claims that join the rows into tables and the tables into a report or a summary only restate the
-code. They catch a later slip, but it's the tests that say that the layout is right.
-
 **Only tested:**
-- Splitting the input into lines, and handing each one over.
+- Opening the right input, splitting it into lines, and passing on every line.
 - Reading the notation, refusing remarks such as `skipped (flooded)` and labels such as `(any plant)`,
-  refusing two species on a line with a code, and telling when two spellings are one name.
+  and refusing two species on a line with a code.
+- Telling when two spellings are one name, and putting tied species in the order of their names.
 - That adding a list of an accepted tally's species changes no figure, and that typing codes gives the
   very same report as typing the full names.
-- Lining up the table's columns, which a library does.
-- The wording and order of the messages, and which one a misplaced line or a repeated name gets.
-- In a tally that's refused anyway, what a line with a mistake adds for later ones to clash with.
+- The layout: the columns' titles, lining them up, and joining the rows and tables into a report.
+- The wording and order of the messages, the names that they quote, and which one a misplaced line or
+  a repeated name gets.
+- In a tally that's refused anyway, whether a later line counts as repeating one that had a mistake.
 
 The tests compare the command's report, summary, messages and exit code with an independent model.
 They draw tallies with several transects, varied spellings, lists, codes, comments and slips anywhere,
