@@ -274,6 +274,50 @@ test "a mistake with a code gives its line, and no figures" with scenarios {
   })
 }
 
+fn expect_duplicate(first: Str, again: Str) {
+  input = "layers: ground\ntransect A: 1 point\n1 ground: {first}\n1 ground: {again}\n"
+  entry = "\"{again}\" in layer \"ground\" at point 1"
+  stderr = "tally: line 4: duplicate: {entry} was already noted on line 3\n"
+  with_tool(() => {
+    expect run_command("", input: input) == CommandResult { exit_code: 1, stderr }
+  })
+}
+
+test "another way to type a quote doesn't hide a duplicate" with scenarios {
+  (first, again) = each(
+    ("Cat's-ear", "Cat´s-ear"),
+    ("Calluna vulgaris 'Alba'", "Calluna vulgaris ‚Alba‘"),
+    (`Rosa "Peace"`, "Rosa « Peace »"),
+  )
+  expect_duplicate(first, again)
+}
+
+test "quotes don't split a species or a layer, though single and double stay apart" with scenarios {
+  input = """
+    layers: 0-6", 0-6'
+    transect A: 4 points
+    1 0-6": Cat's-ear
+    2 0-6\u{2033}: Cat´s-ear
+    3 0-6”: Cat`s-ear
+    1 0-6': Rosa "Peace"
+    2 0-6′: Rosa « Peace »
+    3 0-6’: Rosa »Peace«
+    4 0-6': Rosa „Peace\u{201f}
+    """
+  expected = """
+    Transect A: 4 points surveyed (including 0 empty), 0 skipped
+    Layer  Species       Hits   Cover
+    0-6"   Cat's-ear        3   75.0%
+    0-6"   (total)          3   75.0%
+    0-6'   Rosa "Peace"     4  100.0%
+    0-6'   (total)          4  100.0%
+
+    """
+  with_tool(() => {
+    expect run_command("", input: input) == CommandResult { stdout: expected }
+  })
+}
+
 test "no input, a missing file and help" with scenarios {
   with_tool(() => {
     expect run_command("")
