@@ -7,6 +7,7 @@ pub table Species | title: Str {
   a1              | "A1"
   ash             | "ash"
   carex           | "Carex sp. 2"
+  cats_ear        | "Cat's-ear"
   ground          | "ground"
   isoetes         | "Isoetes lacustris"
   isoetes_accent  | "Isoëtes lacustris"
@@ -15,18 +16,25 @@ pub table Species | title: Str {
 
 pub table Layer | title: Str {
   ground        | "ground"
-  shrub         | "Low shrub"
+  shrub         | `Low shrub 6"`
   canopy        | "Canopée"
 }
 
 pub table Site | title: Str {
   ridge        | "ridge"
   fen          | "Fen #2, 09:30"
-  peak         | "Névé"
+  peak         | "Névé d'Arolla"
 }
 
 // The ways to type a name that mustn't make it another name.
-pub type Spelling = plain | capitals | split_accents | invisible_marks | respaced | lookalikes
+pub type Spelling =
+  | plain
+  | capitals
+  | split_accents
+  | invisible_marks
+  | respaced
+  | lookalikes
+  | other_quotes
 
 pub data Typed<T> { name: T, spelling: Spelling = :plain }
 
@@ -38,6 +46,7 @@ pub fn spell(title: Str, spelling: Spelling) -> Text {
     :invisible_marks => title.replace("s", "s\u{ad}") + "\u{200b}"
     :respaced => title.replace(". ", ".").replace(", ", " ,").replace("#", "# ")
     :lookalikes => title.replace(" ", "\u{2800}")
+    :other_quotes => title.replace("'", "´").replace("\"", " »")
   }
 }
 
