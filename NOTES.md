@@ -29,6 +29,8 @@ None.
   and so are the invisible marks that set the direction of text, even in a comment.
 - Two names are the same if they differ only in case, spacing, invisible characters or how an accent,
   a dash or a quote was typed. Any other difference, such as a misspelling, makes another name.
+- The single quote is any of ' ‘ ’ ‚ ‛ ‹ › ´ ′ ＇, the backtick, U+02B9, U+02BB and U+02BC. The double quote
+  is any of " “ ” „ ‟ « » ″ ＂. The two are different signs, and no quote counts as a letter.
 - A space counts only between two words or two numbers. So `Salix ×rubens` is `Salix × rubens` and
   `sp2` is `sp 2`, but `blue bell` isn't `bluebell`, and `Plot 1 12` isn't `Plot 11 2`.
 - `i` and the dotless `ı` are one letter, since `I` is the capital of both.

@@ -15,8 +15,18 @@ pub fn Name.read(typed: Str) -> Name? {
     if not unicode.is_default_ignorable(c) { visible.push_char(c) }
   }
 
-  if not visible.char_list().any(c => unicode.is_letter(c) or unicode.is_digit(c)) { return none }
-  Name { key: key_of(visible), text: tidy(typed) }
+  // Unicode calls some quotes letters, and folds one accent to a letter, so both have to have one.
+  key = key_of(visible)
+  if not (has_letter_or_digit(visible) and has_letter_or_digit(key)) { return none }
+  Name { key, text: tidy(typed) }
+}
+
+fn has_letter_or_digit(text: Str) -> Bool {
+  for c in text.chars {
+    if unicode.is_letter(c) or unicode.is_digit(c) { return true }
+  }
+
+  false
 }
 
 // The first run of letters, as the key spells it. That's "poa" for "2 (Poa) annua".
@@ -43,8 +53,9 @@ fn key_of(visible: Str) -> Text {
 fn plain_form(c: Char) -> Char {
   match c {
     '\u{2800}' | '\u{fffc}' | '\u{1d159}' => ' '  // symbols that are drawn blank
-    '‘' | '’' | '\u{2bb}' | '\u{2bc}' => '\''
-    '“' | '”' | '„' => '"'
+    '‘' | '’' | '‚' | '\u{201b}' | '‹' | '›' | '\u{ff07}' => '\''
+    '´' | '`' | '′' | '\u{2b9}' | '\u{2bb}' | '\u{2bc}' => '\''
+    '“' | '”' | '„' | '\u{201f}' | '«' | '»' | '\u{2033}' | '\u{ff02}' => '"'
     '\u{2212}' => '-'  // the minus sign
     _ if unicode.category(c) == :dash_punctuation => '-'
     else => c
