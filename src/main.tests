@@ -318,6 +318,37 @@ test "quotes don't split a species or a layer, though single and double stay apa
   })
 }
 
+test "another way to type a character doesn't hide a duplicate" with scenarios {
+  (first, again) =
+    each(("Carex 1", "Carex １"), ("Poa", "Ｐｏａ"), ("ガマ", "ｶﾞﾏ"), ("Păiuș", "Păiuş"))
+  expect_duplicate(first, again)
+}
+
+test "a listed species may be typed with wide characters or cedillas" with scenarios {
+  input = """
+    layers: ground
+    species: Carex 1, Poa, Păiuș, Ghințură
+    transect A: 4 points
+    1 ground: Carex １, Ｐｏａ, Păiuş
+    2 ground: Carex 1, Poa, PĂIUŞ
+    3 ground: Ｃａｒｅｘ１, Ghinţură
+    4 empty
+    """
+  expected = """
+    Transect A: 4 points surveyed (including 1 empty), 0 skipped
+    Layer   Species   Hits   Cover
+    ground  Carex 1      3   75.0%
+    ground  Poa          2   50.0%
+    ground  Păiuș        2   50.0%
+    ground  Ghințură     1   25.0%
+    ground  (total)      8  200.0%
+
+    """
+  with_tool(() => {
+    expect run_command("", input: input) == CommandResult { stdout: expected }
+  })
+}
+
 test "no input, a missing file and help" with scenarios {
   with_tool(() => {
     expect run_command("")

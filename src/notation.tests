@@ -79,6 +79,7 @@ test "a species or a layer is refused just when its first word is a point's mark
     ("Empty", true),
     ("SKİPPED", true),
     ("emp\u{ad}ty", true),
+    ("ｓｋｉｐｐｅｄ", true),
     ("none", false),
     ("Emptyleaf", false),
     ("unskipped", false),
@@ -136,7 +137,7 @@ test "the punctuation that belongs in a name is kept" {
 }
 
 test "no name can pass for the report's total" {
-  total = each("(total)", " (TOTAL)", "( total )", "(to\u{ad}tal)")
+  total = each("(total)", " (TOTAL)", "( total )", "(to\u{ad}tal)", "（ｔｏｔａｌ）")
   expect parse("1 ground: Poa, {total}") fails :total_label
   expect parse("{each("layers", "species")}: {total}") fails :total_label
   expect parse("1 ground: total") == :plants(1, name("ground"), [name("total")])
