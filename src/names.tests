@@ -36,3 +36,58 @@ test "a quote is a sign however it's typed, so it's neither a name nor part of a
   expect key("Rosa {quote} Peace {quote}") == key("Rosa{quote}Peace{quote}")
   expect Name.read("{quote}Peace{quote}s")?.first_word() == "peace"
 }
+
+// Every <wide> and <narrow> mapping in UnicodeData.txt. Each row has the code of a run's first
+// form, and the usual characters for that run.
+const width_mappings: List<(Int, Text)> = [
+  (0x3000, " "),
+  (0xff01, "!\"#$%&'()*+,-./0123456789:;<=>?@ABCDEFGHIJKLMNOPQRSTUVWXYZ[\\]^_`"),
+  (0xff41, "abcdefghijklmnopqrstuvwxyz\{|}~⦅⦆"),
+  (0xff61, "。「」、・ヲァィゥェォャュョッーアイウエオカキクケコサシスセソ"),
+  (0xff80, "タチツテトナニヌネノハヒフヘホマミムメモヤユヨラリルレロワン\u{3099}\u{309a}"),
+  (0xffa0, "\u{3164}ㄱㄲㄳㄴㄵㄶㄷㄸㄹㄺㄻㄼㄽㄾㄿㅀㅁㅂㅃㅄㅅㅆㅇㅈㅉㅊㅋㅌㅍㅎ"),
+  (0xffc2, "ㅏㅐㅑㅒㅓㅔ"),
+  (0xffca, "ㅕㅖㅗㅘㅙㅚ"),
+  (0xffd2, "ㅛㅜㅝㅞㅟㅠ"),
+  (0xffda, "ㅡㅢㅣ"),
+  (0xffe0, "¢£¬¯¦¥₩"),
+  (0xffe8, "│←↑→↓■○"),
+]
+
+test "each fullwidth or halfwidth form is its usual character, whatever stands beside it" {
+  for (first, run) in width_mappings {
+    for offset, usual in run.char_list() {
+      form = Char.of(u32(first + offset)) else panic("it's a character")
+      for before in ["", "Poa", "Poa 1", "ハ"] {
+        for after in ["", "a", "1", "\u{307}", "\u{326}", "\u{3099}", "ㅏ"] {
+          expect Name.read("{before}{form}{after}")?.key == Name.read("{before}{usual}{after}")?.key
+        }
+      }
+    }
+  }
+}
+
+test "a comma below is a cedilla under s and t, and under no other letter" {
+  for letter in "abcdefghijklmnopqrstuvwxyzST".chars {
+    for above in ["", "\u{301}"] {
+      (comma, cedilla) = ("{letter}\u{326}{above}", "{letter}\u{327}{above}")
+      expect (key(comma) == key(unicode.nfc(cedilla))) == (letter is 's' | 't' | 'S' | 'T')
+      expect key(comma) != key("{letter}{above}")
+    }
+  }
+}
+
+test "letters of two alphabets are never the same" {
+  var scripts = Map<Text, unicode.Script>()
+  for c in characters() {
+    script = unicode.script(c)
+    if unicode.is_letter(c) and script != :common {
+      expect scripts.get_or_insert(key("1{c}"), script) == script
+    }
+  }
+}
+
+test "any other look-alike makes another name" {
+  (plain, other) = each(("P", "𝐏"), ("P", "Ⓟ"), ("?", "﹖"), ("II", "Ⅱ"), ("カ", "か"), ("1", "①"))
+  expect key("Poa {plain}") != key("Poa {other}")
+}

@@ -11,7 +11,9 @@ pub table Species | title: Str {
   ground          | "ground"
   isoetes         | "Isoetes lacustris"
   isoetes_accent  | "Isoëtes lacustris"
+  fescue          | "Păiuș"
   moss            | "мох"
+  cattail         | "ガマ"
 }
 
 pub table Layer | title: Str {
@@ -35,6 +37,8 @@ pub type Spelling =
   | respaced
   | lookalikes
   | other_quotes
+  | other_widths
+  | cedillas
 
 pub data Typed<T> { name: T, spelling: Spelling = :plain }
 
@@ -47,7 +51,20 @@ pub fn spell(title: Str, spelling: Spelling) -> Text {
     :respaced => title.replace(". ", ".").replace(", ", " ,").replace("#", "# ")
     :lookalikes => title.replace(" ", "\u{2800}")
     :other_quotes => title.replace("'", "´").replace("\"", " »")
+    :other_widths => widened(title).replace("ガマ", "ｶﾞﾏ")
+    :cedillas => title.replace("ș", "ş")
   }
+}
+
+// Types each ASCII letter, digit and sign in its fullwidth form.
+fn widened(title: Str) -> Text {
+  var wide = ""
+  for c in title.chars {
+    shift = if c is '!'..='~' { 0xfee0 } else { 0 }
+    wide.push_char(Char.of(u32(Int(c) + shift)) else panic("it's a character"))
+  }
+
+  wide
 }
 
 pub fn species_text(typed: Typed<Species>) -> Text { spell(typed.name.title, typed.spelling) }
