@@ -27,8 +27,12 @@ None.
 ## Other rules
 - A tally is UTF-8, with LF or CR LF line endings. Control characters other than tabs are refused,
   and so are the invisible marks that set the direction of text, even in a comment.
-- Two names are the same if they differ only in case, spacing, invisible characters or how an accent,
-  a dash or a quote was typed. Any other difference, such as a misspelling, makes another name.
+- Two names are the same if they differ only in case, spacing, width, invisible characters or how an
+  accent, a dash or a quote was typed. Any other difference, such as a misspelling or a letter from
+  another alphabet, makes another name. This holds for species, codes, layers and transects alike.
+- In a name, each of Unicode's fullwidth and halfwidth forms is its usual character. So `Ｐｏａ` is `Poa`,
+  `ｶﾞﾏ` is `ガマ`, and `ｓｋｉｐｐｅｄ` is refused as a species. Keywords and points' numbers are plain ASCII.
+- `ș` and `ş` are one letter, and so are `ț` and `ţ`. In a tie they stand where `ş` and `ţ` do.
 - The single quote is any of ' ‘ ’ ‚ ‛ ‹ › ´ ′ ＇, the backtick, U+02B9, U+02BB and U+02BC. The double quote
   is any of " “ ” „ ‟ « » ″ ＂. The two are different signs, and no quote counts as a letter.
 - A space counts only between two words or two numbers. So `Salix ×rubens` is `Salix × rubens` and

@@ -9,10 +9,11 @@ pub fn tidy(text: Str) -> Text { unicode.words(text).join(" ") }
 
 // Returns none if there's no letter or digit, as in a dash that stands for "nothing here".
 pub fn Name.read(typed: Str) -> Name? {
-  // A difference that nobody can see mustn't let a duplicate through.
+  // A difference that nobody can see mustn't let a duplicate through. Widths are evened out ahead
+  // of case and accents, since the two halfwidth characters of "ｶﾞ" have to join up as "ガ".
   var visible = ""
   for c in typed.chars {
-    if not unicode.is_default_ignorable(c) { visible.push_char(c) }
+    if not unicode.is_default_ignorable(c) { visible.push_char(usual_width(c)) }
   }
 
   // Unicode calls some quotes letters, and folds one accent to a letter, so both have to have one.
@@ -40,6 +41,27 @@ fn is_accent(c: Char) -> Bool {
   unicode.category(c) is :nonspacing_mark | :spacing_mark | :enclosing_mark
 }
 
+// The usual character for a fullwidth or a halfwidth form. NFKC of a whole name would also make
+// "①" into "1", so it's only used on these.
+fn usual_width(c: Char) -> Char {
+  match c {
+    // NFKC goes too far with Hangul, to letters that join into syllables, and with the macron.
+    '\u{ffa1}'..='\u{ffbe}' => in_step(c, '\u{ffa1}', 'ㄱ')
+    '\u{ffc2}'..='\u{ffc7}' => in_step(c, '\u{ffc2}', 'ㅏ')
+    '\u{ffca}'..='\u{ffcf}' => in_step(c, '\u{ffca}', 'ㅕ')
+    '\u{ffd2}'..='\u{ffd7}' => in_step(c, '\u{ffd2}', 'ㅛ')
+    '\u{ffda}'..='\u{ffdc}' => in_step(c, '\u{ffda}', 'ㅡ')
+    '\u{ffe3}' => '¯'
+    '\u{ff01}'..='\u{ffee}' => unicode.nfkc("{c}").char_list()[0]
+    else => c
+  }
+}
+
+// The character that's as far after `usual_first` as `c` is after `first`.
+fn in_step(c: Char, first: Char, usual_first: Char) -> Char {
+  Char.of(u32(Int(usual_first) + Int(c) - Int(first))) else panic("it's a Hangul letter")
+}
+
 fn key_of(visible: Str) -> Text {
   // Turkish pairs I with ı and İ with i, and other languages pair I with i, so all four are one.
   folded = unicode.name_key(visible.replace("ı", "i")).replace("i\u{307}", "i")
@@ -53,9 +75,11 @@ fn key_of(visible: Str) -> Text {
 fn plain_form(c: Char) -> Char {
   match c {
     '\u{2800}' | '\u{fffc}' | '\u{1d159}' => ' '  // symbols that are drawn blank
-    '‘' | '’' | '‚' | '\u{201b}' | '‹' | '›' | '\u{ff07}' => '\''
+    '‘' | '’' | '‚' | '\u{201b}' | '‹' | '›' => '\''
     '´' | '`' | '′' | '\u{2b9}' | '\u{2bb}' | '\u{2bc}' => '\''
-    '“' | '”' | '„' | '\u{201f}' | '«' | '»' | '\u{2033}' | '\u{ff02}' => '"'
+    '“' | '”' | '„' | '\u{201f}' | '«' | '»' | '\u{2033}' => '"'
+    'ș' => 'ş'
+    'ț' => 'ţ'
     '\u{2212}' => '-'  // the minus sign
     _ if unicode.category(c) == :dash_punctuation => '-'
     else => c

@@ -13,8 +13,10 @@ fn characters() -> List<Char> {
   all
 }
 
-// Unicode itself counts the last three, which are Greek, as ʹ, ` and ´.
-const single_quotes = "'‘’‚\u{201b}‹›´′\u{ff07}`\u{2b9}\u{2bb}\u{2bc}" + "\u{374}\u{1fef}\u{1ffd}"
+const single_quotes = "'‘’‚\u{201b}‹›´′\u{ff07}`\u{2b9}\u{2bb}\u{2bc}"
+  + "\u{ff40}"                 // the fullwidth backtick
+  + "\u{374}\u{1fef}\u{1ffd}"  // Greek signs that Unicode itself counts as ʹ, ` and ´
+
 const double_quotes = "\"“”„\u{201f}«»\u{2033}\u{ff02}"
 
 test "each quote is the same as all of its kind, and as no other character" {
