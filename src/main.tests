@@ -349,6 +349,48 @@ test "a listed species may be typed with wide characters or cedillas" with scena
   })
 }
 
+test "a space before a number doesn't hide a duplicate" with scenarios {
+  number = each("1", "①", "Ⅱ", "²", "½")
+  expect_duplicate("Carex {number}", "Carex{number}")
+}
+
+test "a space before a number doesn't let a code stand for two species" with scenarios {
+  input = """
+    layers: ground
+    species C①: Carex nigra
+    species C ①: Carex flacca
+    transect A: 1 point
+    1 ground: C①
+    """
+  stderr = "tally: line 3: \"C ①\" was already listed on line 2\n"
+  with_tool(() => {
+    expect run_command("", input: input) == CommandResult { exit_code: 1, stderr }
+  })
+}
+
+test "a space doesn't split a numbered species, and another kind of number does" with scenarios {
+  input = """
+    layers: ground
+    transect A: 4 points
+    1 ground: Poa ², Poa 2, Poa 1½
+    2 ground: Poa², Poa2, Poa 1 ½
+    3 ground: POA², Poa ２
+    4 ground: Poa ²
+    """
+  expected = """
+    Transect A: 4 points surveyed (including 0 empty), 0 skipped
+    Layer   Species  Hits   Cover
+    ground  Poa ²       4  100.0%
+    ground  Poa 2       3   75.0%
+    ground  Poa 1½      2   50.0%
+    ground  (total)     9  225.0%
+
+    """
+  with_tool(() => {
+    expect run_command("", input: input) == CommandResult { stdout: expected }
+  })
+}
+
 test "no input, a missing file and help" with scenarios {
   with_tool(() => {
     expect run_command("")
