@@ -93,3 +93,23 @@ test "any other look-alike makes another name" {
   (plain, other) = each(("P", "𝐏"), ("P", "Ⓟ"), ("?", "﹖"), ("II", "Ⅱ"), ("カ", "か"), ("1", "①"))
   expect key("Poa {plain}") != key("Poa {other}")
 }
+
+test "a space beside any number counts only before or after another of its kind" {
+  for c in characters() {
+    if unicode.category(c).label[0] != 'N' { continue }
+    for other in ["Poa", "мох", "芒", "e\u{301}", "-", "1", "٣", "①", "Ⅱ", "²", "½"] {
+      counts = if unicode.is_digit(c) { other is "1" | "٣" } else { other is "①" | "Ⅱ" | "²" | "½" }
+      expect (key("a {other} {c}") != key("a {other}{c}")) == counts
+      expect (key("a {c} {other}") != key("a {c}{other}")) == counts
+    }
+  }
+}
+
+test "a space between any letter and a word counts" {
+  for c in characters() {
+    if not unicode.is_letter(c) or unicode.is_default_ignorable(c) { continue }
+    expect (key("Poa {c}") == key("Poa{c}")) == (single_quotes.contains("{c}") or c == 'ŉ')
+  }
+}
+
+expect key("Plot 1²") != key("Plot 12")

@@ -7,6 +7,7 @@ pub table Species | title: Str {
   a1              | "A1"
   ash             | "ash"
   carex           | "Carex sp. 2"
+  carex_circled   | "Carex ①"
   cats_ear        | "Cat's-ear"
   ground          | "ground"
   isoetes         | "Isoetes lacustris"
@@ -19,11 +20,11 @@ pub table Species | title: Str {
 pub table Layer | title: Str {
   ground        | "ground"
   shrub         | `Low shrub 6"`
-  canopy        | "Canopée"
+  canopy        | "Canopée Ⅱ a"
 }
 
 pub table Site | title: Str {
-  ridge        | "ridge"
+  ridge        | "ridge ½"
   fen          | "Fen #2, 09:30"
   peak         | "Névé d'Arolla"
 }
@@ -39,6 +40,7 @@ pub type Spelling =
   | other_quotes
   | other_widths
   | cedillas
+  | joined_numbers
 
 pub data Typed<T> { name: T, spelling: Spelling = :plain }
 
@@ -53,6 +55,7 @@ pub fn spell(title: Str, spelling: Spelling) -> Text {
     :other_quotes => title.replace("'", "´").replace("\"", " »")
     :other_widths => widened(title).replace("ガマ", "ｶﾞﾏ")
     :cedillas => title.replace("ș", "ş")
+    :joined_numbers => title.replace(" ①", "①").replace(" Ⅱ ", "Ⅱ").replace(" ½", "½")
   }
 }
 
