@@ -37,6 +37,8 @@ None.
   is any of " “ ” „ ‟ « » ″ ＂. The two are different signs, and no quote counts as a letter.
 - A space counts only between two words or two numbers. So `Salix ×rubens` is `Salix × rubens` and
   `sp2` is `sp 2`, but `blue bell` isn't `bluebell`, and `Plot 1 12` isn't `Plot 11 2`.
+- `①`, `Ⅱ`, `²` and `½` are numbers too, but not digits. So `Carex①` is `Carex ①`, but isn't `Carex 1`. A space
+  between one of them and a digit doesn't count: `Plot 1½` is `Plot 1 ½`, and `Plot 1²` isn't `Plot 12`.
 - `i` and the dotless `ı` are one letter, since `I` is the capital of both.
 - A layer is shown as it was declared. A species is shown as the list spells it, or with no list, as
   it was first spelled in the tally. A listed species gets a row only where it was noted.

@@ -86,12 +86,18 @@ fn plain_form(c: Char) -> Char {
   }
 }
 
-type CharKind = space | sign | digit | letter
+// A numeral is any number but a decimal digit, such as "①", "Ⅱ" or "½". The two are kept apart so
+// that "1½" is "1 ½".
+type CharKind = space | sign | digit | numeral | letter
 
 fn kind_of(c: Char) -> CharKind {
   if c.is_space() { return :space }
   if unicode.is_punctuation_or_symbol(c) { return :sign }
-  if unicode.is_digit(c) { :digit } else { :letter }  // An accent goes with its letter.
+  match unicode.category(c) {
+    :decimal_number => :digit
+    :letter_number | :other_number => :numeral
+    else => :letter  // An accent goes with its letter.
+  }
 }
 
 // Puts one space between each word, number or sign and the next, so that "sp.2" and "sp. 2" are
