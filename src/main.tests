@@ -391,6 +391,59 @@ test "a space doesn't split a numbered species, and another kind of number does"
   })
 }
 
+test "tied species go word by word, and a sign is passed over" with scenarios {
+  input = """
+    layers: ground
+    transect A: 2 points
+    1 ground: Salix viminalis, Meadow vetchling, Meadow-grass, Salix × rubens, Zea
+    2 ground: Meadow foxtail, Salix alba, Meadow buttercup, Poa?, Poa annua, Poa, Zea
+    """
+  expected = """
+    Transect A: 2 points surveyed (including 0 empty), 0 skipped
+    Layer   Species           Hits   Cover
+    ground  Zea                  2  100.0%
+    ground  Meadow buttercup     1   50.0%
+    ground  Meadow foxtail       1   50.0%
+    ground  Meadow-grass         1   50.0%
+    ground  Meadow vetchling     1   50.0%
+    ground  Poa                  1   50.0%
+    ground  Poa?                 1   50.0%
+    ground  Poa annua            1   50.0%
+    ground  Salix alba           1   50.0%
+    ground  Salix × rubens       1   50.0%
+    ground  Salix viminalis      1   50.0%
+    ground  (total)             12  600.0%
+
+    """
+  with_tool(() => {
+    expect run_command("", input: input) == CommandResult { stdout: expected }
+  })
+}
+
+test "tied species go word by word in the summary too" with scenarios {
+  input = """
+    layers: ground
+    transect A: 1 point
+    1 ground: Meadow-grass, Meadow vetchling, Cat's-ear
+    transect B: 1 point
+    1 ground: Meadow foxtail, Cat´s-ear
+    """
+  expected = """
+    Site: 2 transects, 2 points surveyed (including 0 empty), 0 skipped
+    Layer   Species           Found    Mean     SE  Lowest  Highest
+    ground  Cat's-ear             2  100.0%   0.0%  100.0%   100.0%
+    ground  Meadow foxtail        1   50.0%  50.0%    0.0%   100.0%
+    ground  Meadow-grass          1   50.0%  50.0%    0.0%   100.0%
+    ground  Meadow vetchling      1   50.0%  50.0%    0.0%   100.0%
+    ground  (total)               2  250.0%  50.0%  200.0%   300.0%
+    ground  (any plant)           2  100.0%   0.0%  100.0%   100.0%
+
+    """
+  with_tool(() => {
+    expect run_command("--site", input: input) == CommandResult { stdout: expected }
+  })
+}
+
 test "no input, a missing file and help" with scenarios {
   with_tool(() => {
     expect run_command("")
