@@ -1,12 +1,13 @@
 // Draws tallies for the model to judge, and types them out. This shares no code with the program.
 import random
 
-// The cases are in the order of their names, ignoring case. An accent makes another species.
+// The cases are in the order of their names' words, ignoring case. An accent makes another species.
 // Any of them may serve as a code instead, and one is a layer's name too.
 pub table Species | title: Str {
   a1              | "A1"
   ash             | "ash"
   carex           | "Carex sp. 2"
+  carex_hyphen    | "Carex-tussock"
   carex_circled   | "Carex ①"
   cats_ear        | "Cat's-ear"
   ground          | "ground"
