@@ -23,6 +23,9 @@ None.
     totals are never capped either.
 11. No code ever stands for two species. So nothing is on the list twice, as a code or as a name.
 12. Codes change nothing for a tally that has none.
+13. Retyping a name in any way that's the same name, by the rules below, never hides a duplicate, and
+    changes no figure and no row's place.
+14. Two spellings that are one name stay one name when those rules change.
 
 ## Other rules
 - A tally is UTF-8, with LF or CR LF line endings. Control characters other than tabs are refused,
@@ -69,7 +72,11 @@ None.
 - A tally has no end line.
 - A point may have several lines for one layer, but can be marked empty or skipped only once.
 - Transects and layers are reported in the tally's order. Species go by cover, highest first, and
-  then by full name, ignoring case. Accented letters come after `z`.
+  then by full name, word by word, with a sign passed over as if it were a space. So `Meadow-grass` is
+  between `Meadow foxtail` and `Meadow vetchling`, and a name comes before a longer one that starts with
+  its words. The summary's ties go the same way.
+- Words and numbers compare character by character, ignoring case, so `10` comes before `2` and accented
+  letters after `z`. Names that differ only in signs compare in that way too, with their signs left in.
 - Cover has one decimal place, and a tie rounds up. A cover below 0.05% shows as 0.0%, beside its hits.
 - A total is the exact sum, rounded once. So three species at 33.3% each total 100.0%, and not 99.9%.
 - The summary's figures are worked from the exact covers and rounded once, however many transects there

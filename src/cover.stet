@@ -1,4 +1,5 @@
 // The arithmetic: how much of a transect each species covers in a layer.
+import ./names { index_place }
 import ./transect { Plant, Status, Transect, complete_size, is_complete }
 
 pub type Percent = Decimal(1)
@@ -32,7 +33,7 @@ pub spec fn is_share(percent: Percent, hits: Int, surveyed: Int) -> Bool {
 }
 
 spec fn comes_before(a: SpeciesCover, b: SpeciesCover) -> Bool {
-  a.hits > b.hits or (a.hits == b.hits and a.species <= b.species)
+  a.hits > b.hits or (a.hits == b.hits and index_place(a.species) <= index_place(b.species))
 }
 
 pub fn count_surveyed(transect: Transect) -> Int {
@@ -134,7 +135,7 @@ pub fn of_layer(transect: Transect, layer: Str) -> LayerCover? {
 
   var rows = count_hits(transect, layer)
     .map((species, hits) => SpeciesCover { species, hits, cover: share(hits, surveyed) })
-  rows.sort_by(row => (-row.hits, row.species[..]))
+  rows.sort_by(row => (-row.hits, index_place(row.species)))
   total_hits = rows.sum(row => row.hits)
   LayerCover { species: rows, total_hits, total: share(total_hits, surveyed) }
 }

@@ -37,6 +37,19 @@ pub fn Name.first_word(self) -> Str {
   word
 }
 
+// Where a name stands in an index. It goes word by word, with a sign passed over as if it were a
+// space, and the whole key settles names that differ only in signs.
+pub data IndexPlace { words: Text, key: Text }
+
+pub IndexPlace is Ordered
+
+pub fn index_place(key: Str) -> IndexPlace {
+  words = unicode.split_where(key, c => kind_of(c) is :space | :sign)
+
+  // A space sorts before all that's in a word, so "po zea" comes before "poa".
+  IndexPlace { words: words.filter(word => not word.is_empty()).join(" "), key }
+}
+
 fn is_accent(c: Char) -> Bool {
   unicode.category(c) is :nonspacing_mark | :spacing_mark | :enclosing_mark
 }

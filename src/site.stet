@@ -1,6 +1,7 @@
 // The cover of the whole site, from one cover for each surveyed transect.
 import big { Integer }
 import ./cover { points_surveyed }
+import ./names { IndexPlace, index_place }
 import ./statistics { Figures, Share, are_exact, describes, is_within_hundred }
 import ./survey { Section }
 import ./transect { Plant, Point, PointCount, Transect }
@@ -8,7 +9,8 @@ import ./transect { Plant, Point, PointCount, Transect }
 // What a block of the summary is about. A layer is given by its key.
 pub type Height = layer(Text) | any_layer
 
-pub data SpeciesFigures { species: Text, figures: Figures }
+// A row keeps its name's place, so that the sort needn't work that out for each comparison.
+pub data SpeciesFigures { species: Text, place: IndexPlace, figures: Figures }
 
 // The figures' exact sums are fractions of `whole`.
 pub data Block { whole: Integer, species: List<SpeciesFigures>, total: Figures, any_plant: Figures }
@@ -85,7 +87,8 @@ spec fn are_rows_of(rows: [SpeciesFigures], transects: [Hits], whole: Int) -> Bo
 
 spec fn is_in_order(a: SpeciesFigures, b: SpeciesFigures) -> Bool {
   a.figures.sum.value() > b.figures.sum.value()
-    or (a.figures.sum.value() == b.figures.sum.value() and a.species <= b.species)
+    or (a.figures.sum.value() == b.figures.sum.value()
+      and index_place(a.species) <= index_place(b.species))
 }
 
 // The block for one height, with the highest mean first. It's none if no point was surveyed.
@@ -212,11 +215,13 @@ fn species_row(transects: [Hits], species: Str, found: [Share], whole: Integer) 
   proved require transects.size >= 1 and is_common_whole(whole.value(), transects)
   proved require found == species_shares(transects, species).filter(share => share.hits > 0)
   claim result.species == species and is_within_hundred(result.figures)
+  claim result.place == index_place(species)
   claim describes(result.figures, species_shares(transects, species), whole.value())
 
   all: ProofOnly<List<Share>> = proof_only(species_shares(transects, species))
   prove every share in all { share.hits <= share.surveyed }
-  SpeciesFigures { species, figures: statistics.summarize(found, transects.size, whole, all) }
+  figures = statistics.summarize(found, transects.size, whole, all)
+  SpeciesFigures { species, place: index_place(species), figures }
 }
 
 // Each species' covers, on the transects where it was noted.
@@ -248,5 +253,5 @@ spec fn has_shares(shares: Map<Text, List<Share>>, transects: [Hits], species: S
 // Every row has the same number of covers, so the higher sum has the higher mean.
 fn goes_before(a: SpeciesFigures, b: SpeciesFigures) -> Bool {
   order = a.figures.sum.compare(b.figures.sum)
-  order > 0 or (order == 0 and a.species < b.species)
+  order > 0 or (order == 0 and a.place < b.place)
 }
