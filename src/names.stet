@@ -9,11 +9,10 @@ pub fn tidy(text: Str) -> Text { unicode.words(text).join(" ") }
 
 // Returns none if there's no letter or digit, as in a dash that stands for "nothing here".
 pub fn Name.read(typed: Str) -> Name? {
-  // A difference that nobody can see mustn't let a duplicate through. Widths are evened out ahead
-  // of case and accents, since the two halfwidth characters of "ｶﾞ" have to join up as "ガ".
+  // A difference that nobody can see mustn't let a duplicate through.
   var visible = ""
   for c in typed.chars {
-    if not unicode.is_default_ignorable(c) { visible.push_char(usual_width(c)) }
+    if not unicode.is_default_ignorable(c) { visible.push_char(c) }
   }
 
   // Unicode calls some quotes letters, and folds one accent to a letter, so both have to have one.
@@ -77,11 +76,18 @@ fn in_step(c: Char, first: Char, usual_first: Char) -> Char {
 
 fn key_of(visible: Str) -> Text {
   // Turkish pairs I with ı and İ with i, and other languages pair I with i, so all four are one.
-  folded = unicode.name_key(visible.replace("ı", "i")).replace("i\u{307}", "i")
+  // Widths change after case, and before accents are joined up, since "ｶﾞ" has to become "ガ".
+  var folded = ""
+  for c in unicode.name_key(visible.replace("ı", "i")).chars { folded.push_char(usual_width(c)) }
+  joined = unicode.nfc(folded.replace("i\u{307}", "i"))
 
   var plain = ""
-  for c in unicode.nfc(folded).chars { plain.push_char(plain_form(c)) }
-  space_evenly(plain)
+  for c in joined.chars { plain.push_char(plain_form(c)) }
+  spaced = space_evenly(plain)
+
+  // A space after a sign doesn't count, even before the stroke that joins "=" to make "≠".
+  if not spaced.contains(" \u{338}") { return spaced }
+  space_evenly(unicode.nfc(spaced.replace(" \u{338}", "\u{338}")))
 }
 
 // Pasted text and word processors bring in characters that pass for the keyboard's own.

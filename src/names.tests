@@ -113,3 +113,9 @@ test "a space between any letter and a word counts" {
 }
 
 expect key("Plot 1²") != key("Plot 12")
+
+test "a wide or narrow form doesn't part two spellings that are otherwise one name" {
+  (one, other) =
+    each(("İﾞ", "Iﾞ"), ("ᾳﾟ", "αιﾟ"), ("＝\u{338}a", "＝ \u{338}a"), ("＝\u{338}a", "≠ a"))
+  expect key("Poa {one}") == key("Poa {other}")
+}
