@@ -37,14 +37,25 @@ its reader went away, as `head` does).
 | `POINT skipped` | Nobody looked. The point doesn't count. |
 | `# text` | A comment, on a line of its own. |
 
-Every point has to be recorded, in any order. Case and extra spaces don't matter. Put a plain `,`
-between names. NOTES.md says just when two spellings are one name. A remark goes in a comment:
-`4 ground: skipped (flooded)` is refused, as is any species or layer whose first word is `skipped`
-or `empty`.
+Every point has to be recorded, in any order. Put a plain `,` between names. A remark goes in a
+comment: `4 ground: skipped (flooded)` is refused, as is any species or layer whose first word is
+`skipped` or `empty`.
 
-A tally has no end line, so a file that's cut short can go unnoticed. It's refused only if what's
-left has a mistake, such as an unrecorded point. Whole transects can be lost without warning, and so
-can any entries at points that are already recorded, even a whole layer's.
+Case and extra spaces don't matter. Nor does how a quote was typed, or a character's width. So
+`Cat´s-ear` is `Cat's-ear`, `Ｐｏａ` is `Poa`, `Păiuş` is `Păiuș` and `Carex①` is `Carex ①`. NOTES.md says
+just when two spellings are one name.
+
+### Limits
+- Look-alikes that NOTES.md doesn't name, such as a Latin and a Cyrillic `P`, are different names. A
+  species list catches them.
+- `i` and `ı` are one letter, so `sira` and `sıra` are one name.
+- A point is skipped as a whole, and never in just one layer.
+- A tally has no end line, so a file that's cut short can go unnoticed. It's refused only if what's
+  left has a mistake, such as an unrecorded point. Whole transects can be lost without warning, and so
+  can any entries at points that are already recorded, even a whole layer's.
+- When files are joined, each must end with a line ending, or a last comment can swallow the next
+  heading.
+- A file mustn't be changed while it's being read.
 
 ## List your species
 **Without a list, any name is a species.** A typo such as `Festuca ovna`, another spelling such as
@@ -101,9 +112,12 @@ may be on the list twice, as a code or as a name. Add `species CAVU: Carex vulpi
     shrub   (total)              2   40.0%
     canopy  (total)              0    0.0%
 
-Hits are the points that a species touched, and cover is their share of the surveyed points. A tally
-with mistakes gets a message for each, and no report. Add `1 ground: thymus praecox` to the example,
-and it says:
+Hits are the points that a species touched, and cover is their share of the surveyed points. Tied
+species go word by word, as in a flora's index, so `Meadow-grass` stands between `Meadow foxtail` and
+`Meadow vetchling`.
+
+A tally with mistakes gets a message for each, and no report. Add `1 ground: thymus praecox` to the
+example, and it says:
 
     tally: line 14: duplicate: "thymus praecox" in layer "ground" at point 1 was already noted on line 5
 
@@ -206,7 +220,8 @@ jobs, which are only tested. REVIEWS.md lists the bugs that have been found in t
 
 The tests compare the command's report, summary, messages and exit code with an independent model.
 They draw tallies with several transects, varied spellings, lists, codes, comments and slips anywhere,
-and try every three lines from a small set. Scripts run a tally of 200,000 points, with and without a
+and try every three lines from a small set. Others sweep Unicode's quotes, widths and numbers, and draw
+tied species that are typed in many ways. Scripts run a tally of 200,000 points, with and without a
 list and codes, and sum up a site of 20,600 transects.
 
 **Checked at run time:** overflow of the counts, and a few lookups and assumptions in the program.

@@ -1,5 +1,8 @@
 # Reviews
 
+All four bugs below have since been mended, and wide forms, narrow forms, `ș` and `ţ` now match their
+other spellings. The owner chose to leave the other gaps as they are, and README.md gives them.
+
 ## 2027-01-06, after field codes (57ba8b4)
 
 ### What was tried
