@@ -1,11 +1,11 @@
 // The arithmetic: how much of a transect each species covers in a layer.
-import ./names { index_place }
+import ./names { IndexPlace, index_place }
 import ./transect { Plant, Status, Transect, complete_size, is_complete }
 
 pub type Percent = Decimal(1)
 
-// A species that touched `hits` points in a layer.
-pub data SpeciesCover { species: Text, hits: Int, cover: Percent }
+// A species that touched `hits` points in a layer. Its place is kept to make the sort quick.
+pub data SpeciesCover { species: Text, place: IndexPlace, hits: Int, cover: Percent }
 
 pub data LayerCover { species: List<SpeciesCover>, total_hits: Int, total: Percent }
 
@@ -133,9 +133,14 @@ pub fn of_layer(transect: Transect, layer: Str) -> LayerCover? {
   surveyed = count_surveyed(transect)
   if surveyed == 0 { return none }
 
-  var rows = count_hits(transect, layer)
-    .map((species, hits) => SpeciesCover { species, hits, cover: share(hits, surveyed) })
-  rows.sort_by(row => (-row.hits, index_place(row.species)))
+  var rows = count_hits(transect, layer).map((species, hits) => SpeciesCover {
+    species,
+    place: index_place(species),
+    hits,
+    cover: share(hits, surveyed),
+  })
+
+  rows.sort_with((a, b) => a.hits > b.hits or (a.hits == b.hits and a.place < b.place))
   total_hits = rows.sum(row => row.hits)
   LayerCover { species: rows, total_hits, total: share(total_hits, surveyed) }
 }

@@ -43,10 +43,16 @@ pub data IndexPlace { words: Text, key: Text }
 pub IndexPlace is Ordered
 
 pub fn index_place(key: Str) -> IndexPlace {
-  words = unicode.split_where(key, c => kind_of(c) is :space | :sign)
+  var words = ""
+  for piece in key.split(' ') {
+    if unicode.trim_where(piece, unicode.is_punctuation_or_symbol).is_empty() { continue }
 
-  // A space sorts before all that's in a word, so "po zea" comes before "poa".
-  IndexPlace { words: words.filter(word => not word.is_empty()).join(" "), key }
+    // A space sorts before all that's in a word, so "po zea" comes before "poa".
+    words.add(piece)
+    words.push(' ')
+  }
+
+  IndexPlace { words, key }
 }
 
 fn is_accent(c: Char) -> Bool {
