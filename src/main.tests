@@ -450,6 +450,11 @@ test "no input, a missing file and help" with scenarios {
       == CommandResult { exit_code: 1, stderr: "tally: the input has no transects\n" }
     expect run_command("x")
       == CommandResult { exit_code: 2, stderr: "tally: \"x\": no such file or folder\n" }
+    expect run_command("--site missing.tally") == CommandResult {
+      exit_code: 2,
+      stderr: "tally: \"missing.tally\": no such file or folder\n",
+    }
+
     expect run_command("--help").stdout.contains("transect North ridge: 3 points")
     expect run_command("--help").stdout.contains("species CAVU, ling: Calluna vulgaris")
   })
