@@ -28,7 +28,7 @@ pub spec fn points_with(transect: Transect, layer: Str, species: Str) -> Int {
 }
 
 // Whether `percent` is `hits` out of `surveyed`, to the nearest tenth, with a tie going up.
-pub spec fn is_share(percent: Percent, hits: Int, surveyed: Int) -> Bool {
+pub spec fn is_rounded_percent(percent: Percent, hits: Int, surveyed: Int) -> Bool {
   (2 * percent.units - 1) * surveyed <= 2000 * hits < (2 * percent.units + 1) * surveyed
 }
 
@@ -52,9 +52,9 @@ pub fn count_surveyed(transect: Transect) -> Int {
   count_points(transect, :vegetated) + count_points(transect, :empty)
 }
 
-fn share(hits: Int, surveyed: Int) -> Percent {
+fn rounded_percent(hits: Int, surveyed: Int) -> Percent {
   require hits >= 0 and surveyed >= 1
-  claim is_share(result, hits, surveyed)
+  claim is_rounded_percent(result, hits, surveyed)
 
   Percent.units((2000 * hits + surveyed) / (2 * surveyed))
 }
@@ -99,7 +99,7 @@ pub fn of_layer(transect: Transect, layer: Str) -> LayerCover? {
   claim if result is some(found) {
     every row in found.species {
       row.hits == points_with(transect, layer, row.species)
-        and is_share(row.cover, row.hits, points_surveyed(transect))
+        and is_rounded_percent(row.cover, row.hits, points_surveyed(transect))
         and row.hits >= 1
         and row.cover <= 100
     }
@@ -127,7 +127,7 @@ pub fn of_layer(transect: Transect, layer: Str) -> LayerCover? {
   // The total is the sum of the exact covers, however large that is.
   claim if result is some(found) {
     found.total_hits == found.species.sum(row => row.hits)
-      and is_share(found.total, found.total_hits, points_surveyed(transect))
+      and is_rounded_percent(found.total, found.total_hits, points_surveyed(transect))
   }
 
   surveyed = count_surveyed(transect)
@@ -137,10 +137,10 @@ pub fn of_layer(transect: Transect, layer: Str) -> LayerCover? {
     species,
     place: index_place(species),
     hits,
-    cover: share(hits, surveyed),
+    cover: rounded_percent(hits, surveyed),
   })
 
   rows.sort_with((a, b) => a.hits > b.hits or (a.hits == b.hits and a.place < b.place))
   total_hits = rows.sum(row => row.hits)
-  LayerCover { species: rows, total_hits, total: share(total_hits, surveyed) }
+  LayerCover { species: rows, total_hits, total: rounded_percent(total_hits, surveyed) }
 }

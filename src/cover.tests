@@ -40,6 +40,6 @@ test "the total is rounded once" {
   expect figures(with_ground(3, ["a", "b", "c"]), "ground") == "a 33.3, b 33.3, c 33.3, total 100.0"
 }
 
-expect share(2, 3) == 66.7
-expect share(1, 16) == 6.3
-expect share(1, 2001) == 0.0
+expect rounded_percent(2, 3) == 66.7
+expect rounded_percent(1, 16) == 6.3
+expect rounded_percent(1, 2001) == 0.0

@@ -2,7 +2,7 @@
 import big { Integer }
 import ./cover { points_surveyed }
 import ./names { IndexPlace, index_place }
-import ./statistics { Figures, Share, are_exact, describes, is_within_hundred }
+import ./statistics { ExactCover, Figures, are_exact, describes, is_within_hundred }
 import ./survey { Section }
 import ./transect { Plant, Point, PointCount, Transect }
 
@@ -48,17 +48,20 @@ spec fn is_count_of(hits: Hits, transect: Transect, height: Height) -> Bool {
     }
 }
 
-// A species has a share of every transect, which is zero where it wasn't noted.
-spec fn species_shares(transects: [Hits], species: Str) -> [Share] {
-  transects.map(hits => Share { hits: hits.species.get(species) else 0, surveyed: hits.surveyed })
+// A species has a cover on every transect, which is zero where it wasn't noted.
+spec fn species_covers(transects: [Hits], species: Str) -> [ExactCover] {
+  transects.map(hits => ExactCover {
+    hits: hits.species.get(species) else 0,
+    surveyed: hits.surveyed,
+  })
 }
 
-spec fn total_shares(transects: [Hits]) -> [Share] {
-  transects.map(hits => Share { hits: hits.total, surveyed: hits.surveyed })
+spec fn total_covers(transects: [Hits]) -> [ExactCover] {
+  transects.map(hits => ExactCover { hits: hits.total, surveyed: hits.surveyed })
 }
 
-spec fn any_plant_shares(transects: [Hits]) -> [Share] {
-  transects.map(hits => Share { hits: hits.any_plant, surveyed: hits.surveyed })
+spec fn any_plant_covers(transects: [Hits]) -> [ExactCover] {
+  transects.map(hits => ExactCover { hits: hits.any_plant, surveyed: hits.surveyed })
 }
 
 spec fn is_common_whole(whole: Int, transects: [Hits]) -> Bool {
@@ -67,15 +70,15 @@ spec fn is_common_whole(whole: Int, transects: [Hits]) -> Bool {
 
 spec fn is_block_of(found: Block, transects: [Hits]) -> Bool {
   are_rows_of(found.species, transects, found.whole.value())
-    and describes(found.total, total_shares(transects), found.whole.value())
-    and describes(found.any_plant, any_plant_shares(transects), found.whole.value())
+    and describes(found.total, total_covers(transects), found.whole.value())
+    and describes(found.any_plant, any_plant_covers(transects), found.whole.value())
     and is_within_hundred(found.any_plant)
 }
 
 // Whether each species that was noted has one row, with the right figures, and in the right place.
 spec fn are_rows_of(rows: [SpeciesFigures], transects: [Hits], whole: Int) -> Bool {
   (every row in rows {
-    describes(row.figures, species_shares(transects, row.species), whole)
+    describes(row.figures, species_covers(transects, row.species), whole)
       and is_within_hundred(row.figures)
   })
     and (every species: Text {
@@ -109,8 +112,8 @@ fn block_from(transects: [Hits]) -> Block? {
   Block {
     whole,
     species: species_rows(transects, whole),
-    total: summarize(transects.map(total_share), whole),
-    any_plant: summarize(transects.map(any_plant_share), whole),
+    total: statistics.figures_of(transects.map(total_cover), whole),
+    any_plant: statistics.figures_of(transects.map(any_plant_cover), whole),
   }
 }
 
@@ -184,70 +187,66 @@ fn species_at(point: Point, height: Height) -> Set<Text> {
   present
 }
 
-fn total_share(hits: Hits) -> Share { Share { hits: hits.total, surveyed: hits.surveyed } }
+fn total_cover(hits: Hits) -> ExactCover {
+  ExactCover { hits: hits.total, surveyed: hits.surveyed }
+}
 
-fn any_plant_share(hits: Hits) -> Share { Share { hits: hits.any_plant, surveyed: hits.surveyed } }
-
-fn summarize(shares: [Share], whole: Integer) -> Figures {
-  proved require shares.size >= 1 and are_exact(shares, whole.value())
-  claim describes(result, shares, whole.value())
-  claim if shares.all(share => share.hits <= share.surveyed) { is_within_hundred(result) }
-
-  statistics.summarize(
-    shares.filter(share => share.hits > 0),
-    shares.size,
-    whole,
-    proof_only(shares),
-  )
+fn any_plant_cover(hits: Hits) -> ExactCover {
+  ExactCover { hits: hits.any_plant, surveyed: hits.surveyed }
 }
 
 fn species_rows(transects: [Hits], whole: Integer) -> List<SpeciesFigures> {
   proved require transects.size >= 1 and is_common_whole(whole.value(), transects)
   claim are_rows_of(result, transects, whole.value())
 
-  var rows = shares_by_species(transects)
+  var rows = covers_by_species(transects)
     .map((species, found) => species_row(transects, species, found, whole))
   rows.sort_with(goes_before)
   rows
 }
 
-fn species_row(transects: [Hits], species: Str, found: [Share], whole: Integer) -> SpeciesFigures {
+fn species_row(
+  transects: [Hits],
+  species: Str,
+  found: [ExactCover],
+  whole: Integer,
+) -> SpeciesFigures {
   proved require transects.size >= 1 and is_common_whole(whole.value(), transects)
-  proved require found == species_shares(transects, species).filter(share => share.hits > 0)
+  proved require found == species_covers(transects, species).filter(cover => cover.hits > 0)
   claim result.species == species and is_within_hundred(result.figures)
   claim result.place == index_place(species)
-  claim describes(result.figures, species_shares(transects, species), whole.value())
+  claim describes(result.figures, species_covers(transects, species), whole.value())
 
-  all: ProofOnly<List<Share>> = proof_only(species_shares(transects, species))
-  prove every share in all { share.hits <= share.surveyed }
-  figures = statistics.summarize(found, transects.size, whole, all)
+  all: ProofOnly<List<ExactCover>> = proof_only(species_covers(transects, species))
+  prove every cover in all { cover.hits <= cover.surveyed }
+  figures = statistics.figures_of_sparse(found, transects.size, whole, all)
   SpeciesFigures { species, place: index_place(species), figures }
 }
 
 // Each species' covers, on the transects where it was noted.
-fn shares_by_species(transects: [Hits]) -> Map<Text, List<Share>> {
-  claim every species: Text { has_shares(result, transects, species) }
+fn covers_by_species(transects: [Hits]) -> Map<Text, List<ExactCover>> {
+  claim every species: Text { has_covers(result, transects, species) }
 
-  var shares = Map<Text, List<Share>>()
+  var covers = Map<Text, List<ExactCover>>()
   for at, transect in transects {
-    invariant every species: Text { has_shares(shares, transects[..at], species) }
+    invariant every species: Text { has_covers(covers, transects[..at], species) }
 
     for species, hits in transect.species {
       invariant every other: Text {
-        has_shares(shares, transects[..if _rest.has(other) { at } else { at + 1 }], other)
+        has_covers(covers, transects[..if _rest.has(other) { at } else { at + 1 }], other)
       }
 
-      shares.get_or_insert(species, []).push(Share { hits, surveyed: transect.surveyed })
+      covers.get_or_insert(species, []).push(ExactCover { hits, surveyed: transect.surveyed })
     }
   }
 
-  shares
+  covers
 }
 
-spec fn has_shares(shares: Map<Text, List<Share>>, transects: [Hits], species: Str) -> Bool {
-  shares.has(species) == transects.any(hits => hits.species.has(species))
-    and (shares.get(species) else [])
-      == species_shares(transects, species).filter(share => share.hits > 0)
+spec fn has_covers(covers: Map<Text, List<ExactCover>>, transects: [Hits], species: Str) -> Bool {
+  covers.has(species) == transects.any(hits => hits.species.has(species))
+    and (covers.get(species) else [])
+      == species_covers(transects, species).filter(cover => cover.hits > 0)
 }
 
 // Every row has the same number of covers, so the higher sum has the higher mean.

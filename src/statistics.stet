@@ -3,11 +3,11 @@
 // Covers of transects with different lengths can only be added over a common denominator, which is
 // called `whole` here. Sixteen short transects can make it too large for an Int.
 import big { Integer }
-import ./cover { Percent, is_share }
+import ./cover { Percent, is_rounded_percent }
 import ./transect { PointCount }
 
-// An exact cover. A total may have more hits than there are points.
-pub data Share { hits: Int, surveyed: PointCount } where hits >= 0
+// A total may have more hits than there are points.
+pub data ExactCover { hits: Int, surveyed: PointCount } where hits >= 0
 
 pub data Figures {
   sum: Integer,  // of the exact covers, where `whole` is 100%
@@ -18,15 +18,15 @@ pub data Figures {
   highest: Percent,
 }
 
-// Whether these are the figures of the shares, which are one for each transect.
-pub spec fn describes(figures: Figures, shares: [Share], whole: Int) -> Bool {
-  are_exact(shares, whole)
-    and figures.sum.value() == sum_of(shares, whole)
-    and figures.found == shares.count(share => share.hits > 0)
-    and is_share(figures.mean, sum_of(shares, whole), whole * shares.size)
-    and is_standard_error(figures.standard_error, shares, whole)
-    and is_lowest(figures.lowest, shares, whole)
-    and is_highest(figures.highest, shares, whole)
+// Whether these are the figures of the covers, which are one for each transect.
+pub spec fn describes(figures: Figures, covers: [ExactCover], whole: Int) -> Bool {
+  are_exact(covers, whole)
+    and figures.sum.value() == sum_of(covers, whole)
+    and figures.found == covers.count(cover => cover.hits > 0)
+    and is_rounded_percent(figures.mean, sum_of(covers, whole), whole * covers.size)
+    and is_standard_error(figures.standard_error, covers, whole)
+    and is_lowest(figures.lowest, covers, whole)
+    and is_highest(figures.highest, covers, whole)
 }
 
 pub spec fn is_within_hundred(figures: Figures) -> Bool {
@@ -34,23 +34,25 @@ pub spec fn is_within_hundred(figures: Figures) -> Bool {
 }
 
 // The cover's numerator, over `whole`.
-pub spec fn parts(share: Share, whole: Int) -> Int { whole / share.surveyed * share.hits }
+pub spec fn parts(cover: ExactCover, whole: Int) -> Int { whole / cover.surveyed * cover.hits }
 
 // Whether `parts` loses nothing to rounding.
-pub spec fn are_exact(shares: [Share], whole: Int) -> Bool {
-  whole >= 1 and every share in shares { whole % share.surveyed == 0 }
+pub spec fn are_exact(covers: [ExactCover], whole: Int) -> Bool {
+  whole >= 1 and every cover in covers { whole % cover.surveyed == 0 }
 }
 
-pub spec fn sum_of(shares: [Share], whole: Int) -> Int { shares.sum(share => parts(share, whole)) }
+pub spec fn sum_of(covers: [ExactCover], whole: Int) -> Int {
+  covers.sum(cover => parts(cover, whole))
+}
 
 spec fn squared(number: Int) -> Int { number * number }
 
 // To keep them whole numbers, the differences from the mean are taken over `whole` times n.
-spec fn is_standard_error(error: Percent?, shares: [Share], whole: Int) -> Bool {
-  n = shares.size
+spec fn is_standard_error(error: Percent?, covers: [ExactCover], whole: Int) -> Bool {
+  n = covers.size
   percent = error else return n == 1
-  sum = sum_of(shares, whole)
-  differences = shares.sum(share => squared(n * parts(share, whole) - sum))
+  sum = sum_of(covers, whole)
+  differences = covers.sum(cover => squared(n * parts(cover, whole) - sum))
   n > 1 and is_root(percent, differences, squared(whole * n) * n * (n - 1))
 }
 
@@ -62,17 +64,17 @@ spec fn is_root(percent: Percent, numerator: Int, denominator: Int) -> Bool {
       < squared(2 * percent.units + 1) * denominator
 }
 
-spec fn is_lowest(percent: Percent, shares: [Share], whole: Int) -> Bool {
-  any least in shares {
-    is_share(percent, parts(least, whole), whole)
-      and every share in shares { parts(least, whole) <= parts(share, whole) }
+spec fn is_lowest(percent: Percent, covers: [ExactCover], whole: Int) -> Bool {
+  any least in covers {
+    is_rounded_percent(percent, parts(least, whole), whole)
+      and every cover in covers { parts(least, whole) <= parts(cover, whole) }
   }
 }
 
-spec fn is_highest(percent: Percent, shares: [Share], whole: Int) -> Bool {
-  any greatest in shares {
-    is_share(percent, parts(greatest, whole), whole)
-      and every share in shares { parts(share, whole) <= parts(greatest, whole) }
+spec fn is_highest(percent: Percent, covers: [ExactCover], whole: Int) -> Bool {
+  any greatest in covers {
+    is_rounded_percent(percent, parts(greatest, whole), whole)
+      and every cover in covers { parts(cover, whole) <= parts(greatest, whole) }
   }
 }
 
@@ -92,22 +94,31 @@ pub fn common_whole(sizes: [PointCount]) -> Integer {
   whole
 }
 
-// Sums up the covers of `count` transects. `found` has just those above zero, so that a rare
-// species takes little time however many transects there are. Only the proof sees `all` of them.
-pub fn summarize(
-  found: [Share],
+// Sums up one cover from each transect.
+pub fn figures_of(covers: [ExactCover], whole: Integer) -> Figures {
+  proved require covers.size >= 1 and are_exact(covers, whole.value())
+  claim describes(result, covers, whole.value())
+  claim if covers.all(cover => cover.hits <= cover.surveyed) { is_within_hundred(result) }
+
+  figures_of_sparse(covers.filter(cover => cover.hits > 0), covers.size, whole, proof_only(covers))
+}
+
+// The same for `count` transects, where `found` has just the covers above zero. So a rare species
+// takes little time however many transects there are. Only the proof sees `all` of them.
+pub fn figures_of_sparse(
+  found: [ExactCover],
   count: Int,
   whole: Integer,
-  all: ProofOnly<List<Share>>,
+  all: ProofOnly<List<ExactCover>>,
 ) -> Figures {
   proved require count == all.size and count >= 1 and are_exact(all, whole.value())
-  proved require found == all.filter(share => share.hits > 0)
+  proved require found == all.filter(cover => cover.hits > 0)
   claim describes(result, all, whole.value())
-  claim if all.all(share => share.hits <= share.surveyed) { is_within_hundred(result) }
+  claim if all.all(cover => cover.hits <= cover.surveyed) { is_within_hundred(result) }
 
   zero = Integer.from_int(0)
   var sum = zero, squares = zero, lowest = zero, highest = zero
-  for at, share in found {
+  for at, cover in found {
     invariant sum.value() == sum_of(found[..at], whole.value())
     invariant squares.value() == found[..at].sum(done => squared(parts(done, whole.value())))
     invariant every done in found[..at] {
@@ -121,7 +132,7 @@ pub fn summarize(
         and found[..at].any(done => parts(done, whole.value()) == highest.value())
     }
 
-    exact = parts_of(share, whole)
+    exact = parts_of(cover, whole)
     sum = sum.add(exact)
     squares = squares.add(exact.mul(exact))
     if at == 0 or exact.compare(lowest) < 0 { lowest = exact }
@@ -131,30 +142,30 @@ pub fn summarize(
   if found.size < count { lowest = zero }
 
   // The covers that the loop didn't see are zeros, so the range is that of them all.
-  prove every share in all {
-    if share.hits == 0 { parts(share, whole.value()) == 0 } else { found.has(share) }
+  prove every cover in all {
+    if cover.hits == 0 { parts(cover, whole.value()) == 0 } else { found.has(cover) }
   }
 
-  prove every share in found { all.has(share) and parts(share, whole.value()) >= 0 }
+  prove every cover in found { all.has(cover) and parts(cover, whole.value()) >= 0 }
   prove if found.size < count {
-    all.any(share => share.hits == 0)
+    all.any(cover => cover.hits == 0)
   } else {
-    all.all(share => share.hits > 0)
+    all.all(cover => cover.hits > 0)
   }
 
-  prove every share in all {
-    lowest.value() <= parts(share, whole.value()) <= highest.value()
+  prove every cover in all {
+    lowest.value() <= parts(cover, whole.value()) <= highest.value()
   }
 
-  prove all.any(share => parts(share, whole.value()) == lowest.value())
-  prove all.any(share => parts(share, whole.value()) == highest.value())
+  prove all.any(cover => parts(cover, whole.value()) == lowest.value())
+  prove all.any(cover => parts(cover, whole.value()) == highest.value())
 
   // If no cover is over 100%, then nor is their mean.
-  prove if all.all(share => share.hits <= share.surveyed) {
+  prove if all.all(cover => cover.hits <= cover.surveyed) {
     sum_of(all, whole.value()) <= whole.value() * count and highest.value() <= whole.value()
   } by {
-    prove every share in all { parts(share, whole.value()) <= whole.value() }
-    sum_bounds(all, share => parts(share, whole.value()), 0, whole.value())
+    prove every cover in all { parts(cover, whole.value()) <= whole.value() }
+    sum_bounds(all, cover => parts(cover, whole.value()), 0, whole.value())
   }
 
   proof zeros_add_nothing(all, whole.value())
@@ -162,37 +173,37 @@ pub fn summarize(
   Figures {
     sum,
     found: found.size,
-    mean: percent(sum, whole.mul_int(count)),
+    mean: rounded_percent(sum, whole.mul_int(count)),
     standard_error: if count == 1 { none } else { standard_error(sum, squares, count, whole) },
-    lowest: percent(lowest, whole),
-    highest: percent(highest, whole),
+    lowest: rounded_percent(lowest, whole),
+    highest: rounded_percent(highest, whole),
   }
 }
 
-proof fn zeros_add_nothing(shares: [Share], whole: Int) {
-  spec found = shares.filter(share => share.hits > 0)
-  claim sum_of(found, whole) == sum_of(shares, whole)
-  claim found.sum(share => squared(parts(share, whole)))
-    == shares.sum(share => squared(parts(share, whole)))
+proof fn zeros_add_nothing(covers: [ExactCover], whole: Int) {
+  spec found = covers.filter(cover => cover.hits > 0)
+  claim sum_of(found, whole) == sum_of(covers, whole)
+  claim found.sum(cover => squared(parts(cover, whole)))
+    == covers.sum(cover => squared(parts(cover, whole)))
 }
 
-proof fn differences_from_mean(shares: [Share], whole: Int, n: Int, sum: Int) {
-  claim shares.sum(share => squared(n * parts(share, whole) - sum))
-    == n * n * shares.sum(share => squared(parts(share, whole)))
-      - 2 * n * sum * sum_of(shares, whole)
-      + shares.size * sum * sum
+proof fn differences_from_mean(covers: [ExactCover], whole: Int, n: Int, sum: Int) {
+  claim covers.sum(cover => squared(n * parts(cover, whole) - sum))
+    == n * n * covers.sum(cover => squared(parts(cover, whole)))
+      - 2 * n * sum * sum_of(covers, whole)
+      + covers.size * sum * sum
 }
 
-fn parts_of(share: Share, whole: Integer) -> Integer {
+fn parts_of(cover: ExactCover, whole: Integer) -> Integer {
   proved require whole.value() >= 1
-  claim result.value() == parts(share, whole.value())
+  claim result.value() == parts(cover, whole.value())
 
-  floor_div(whole, Integer.from_int(share.surveyed)).mul_int(share.hits)
+  floor_div(whole, Integer.from_int(cover.surveyed)).mul_int(cover.hits)
 }
 
-fn percent(numerator: Integer, whole: Integer) -> Percent {
+fn rounded_percent(numerator: Integer, whole: Integer) -> Percent {
   proved require whole.value() >= 1
-  claim is_share(result, numerator.value(), whole.value())
+  claim is_rounded_percent(result, numerator.value(), whole.value())
 
   tenths = floor_div(numerator.mul_int(2000).add(whole), whole.mul_int(2))
   Percent.units(tenths.to_int() else panic("no cover is more than its hits"))

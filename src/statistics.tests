@@ -1,8 +1,7 @@
 // The figures of these covers, each of which is so many hits out of so many points.
-fn figures(covers: [(Int, Int)]) -> Text {
-  shares = covers.map(((hits, surveyed)) => Share { hits, surveyed })
-  whole = common_whole(shares.map(share => share.surveyed))
-  row = summarize(shares.filter(share => share.hits > 0), shares.size, whole, proof_only(shares))
+fn figures(fractions: [(Int, Int)]) -> Text {
+  covers = fractions.map(((hits, surveyed)) => ExactCover { hits, surveyed })
+  row = figures_of(covers, common_whole(covers.map(cover => cover.surveyed)))
   error = row.standard_error.map(known => "{known}") else "-"
   "{row.found}: {row.mean} ± {error}, {row.lowest} to {row.highest}"
 }
