@@ -1,5 +1,6 @@
 // Lays out the figures for people to read.
 import unicode
+import ./counting
 import ./cover { Percent }
 import ./notation { total_label }
 import ./survey { Section, Survey }
@@ -21,9 +22,9 @@ fn section_text(survey: Survey, section: Section) -> Text {
 fn heading(section: Section) -> Text {
   claim result == expected_heading(section)
 
-  surveyed = cover.count_surveyed(section.transect)
-  empty = cover.count_points(section.transect, :empty)
-  skipped = cover.count_points(section.transect, :skipped)
+  surveyed = counting.count_surveyed(section.transect)
+  empty = counting.count_points(section.transect, :empty)
+  skipped = counting.count_points(section.transect, :skipped)
   "Transect {section.name}: {describe_points(surveyed, empty, skipped)}"
 }
 
@@ -35,9 +36,9 @@ pub fn describe_points(surveyed: Int, empty: Int, skipped: Int) -> Text {
 }
 
 spec fn expected_heading(section: Section) -> [u8] {
-  surveyed = cover.points_surveyed(section.transect)
-  empty = cover.points_that_are(section.transect, :empty)
-  skipped = cover.points_that_are(section.transect, :skipped)
+  surveyed = counting.points_surveyed(section.transect)
+  empty = counting.points_that_are(section.transect, :empty)
+  skipped = counting.points_that_are(section.transect, :skipped)
   "Transect " + section.name + ": " + expected_points(surveyed, empty, skipped)
 }
 
@@ -56,13 +57,13 @@ pub const unknown_cover = "No point was surveyed, so the cover is unknown.\n"
 const alignments: List<unicode.Align> = [:left, :left, :right, :right]
 
 fn cover_table(survey: Survey, transect: Transect) -> Text {
-  claim if cover.points_surveyed(transect) == 0 {
+  claim if counting.points_surveyed(transect) == 0 {
     result == "No point was surveyed, so the cover is unknown.\n"
   } else {
     result == unicode.format_table(table_rows(survey, transect), alignments)
   }
 
-  if cover.count_surveyed(transect) == 0 { return unknown_cover }
+  if counting.count_surveyed(transect) == 0 { return unknown_cover }
 
   unicode.format_table(table_rows(survey, transect), alignments)
 }
@@ -118,7 +119,7 @@ pub proof fn no_plant_is_left_out(survey: Survey, index: Int, number: Int, plant
 
   spec transect = survey.sections[index].transect
   claim survey.layers.has(plant.layer) and survey.species.has(plant.species)
-  claim cover.points_surveyed(transect) > 0
+  claim counting.points_surveyed(transect) > 0
   claim if layer_rows(survey, transect, plant.layer) returns rows {
     any cells in rows {
       cells[0] == survey.layers[plant.layer] and cells[1] == survey.species[plant.species]

@@ -1,52 +1,15 @@
 // The cover of the whole site, from one cover for each surveyed transect.
 import big { Integer }
-import ./cover { points_surveyed }
+import ./counting { Height, Hits, count_hits, is_count_of, points_surveyed }
 import ./names { IndexPlace, index_place }
 import ./statistics { ExactCover, Figures, are_exact, describes, is_within_hundred }
 import ./survey { Section }
-import ./transect { Plant, Point, PointCount, Transect }
-
-// What a block of the summary is about. A layer is given by its key.
-pub type Height = layer(Text) | any_layer
 
 // A row keeps its name's place, so that the sort needn't work that out for each comparison.
 pub data SpeciesFigures { species: Text, place: IndexPlace, figures: Figures }
 
 // The figures' exact sums are fractions of `whole`.
 pub data Block { whole: Integer, species: List<SpeciesFigures>, total: Figures, any_plant: Figures }
-
-// How many of one transect's surveyed points each species touched at a height, and any plant did.
-type Hits { surveyed: PointCount, species: Map<Text, Int>, total: Int, any_plant: Int }
-  // No point counts twice for a species, or for any plant.
-  claim every _, count in @species { 1 <= count <= @surveyed }
-  claim 0 <= @any_plant <= @surveyed
-
-  // The total is the sum of the species' hits, however large that is.
-  claim @total == @species.values().sum() and @total >= 0
-
-spec fn is_at(plant: Plant, height: Height) -> Bool {
-  match height {
-    :layer(layer) => plant.layer == layer
-    :any_layer => true
-  }
-}
-
-spec fn touches(point: Point, height: Height, species: Str) -> Bool {
-  any plant, _ in point.plants { is_at(plant, height) and plant.species == species }
-}
-
-spec fn has_any_plant(point: Point, height: Height) -> Bool {
-  any plant, _ in point.plants { is_at(plant, height) }
-}
-
-spec fn is_count_of(hits: Hits, transect: Transect, height: Height) -> Bool {
-  points = transect.points.values()
-  hits.surveyed == points_surveyed(transect)
-    and hits.any_plant == points.count(point => has_any_plant(point, height))
-    and every species: Text {
-      (hits.species.get(species) else 0) == points.count(point => touches(point, height, species))
-    }
-}
 
 // A species has a cover on every transect, which is zero where it wasn't noted.
 spec fn species_covers(transects: [Hits], species: Str) -> [ExactCover] {
@@ -136,55 +99,6 @@ fn count_transects(sections: [Section], height: Height) -> List<Hits> {
   claim every at, hits in result { is_count_of(hits, walked[at].transect, height) }
 
   sections.filter_map(section => count_hits(section.transect, height))
-}
-
-// It's none if the transect was wholly skipped.
-fn count_hits(transect: Transect, height: Height) -> Hits? {
-  claim (result is none) == (points_surveyed(transect) == 0)
-  claim if result is some(hits) { is_count_of(hits, transect, height) }
-
-  surveyed = cover.count_surveyed(transect)
-  if surveyed == 0 { return none }
-
-  var species = Map<Text, Int>(), any_plant = 0
-  points = transect.points.values()
-  for at, point in points {
-    invariant any_plant == points[..at].count(earlier => has_any_plant(earlier, height))
-    invariant every name: Text {
-      (species.get(name) else 0) == points[..at].count(earlier => touches(earlier, height, name))
-    }
-
-    invariant every _, count in species { count >= 1 }
-
-    spec before = species
-    present = species_at(point, height)
-    for name in present {
-      invariant every _, count in species { count >= 1 }
-      invariant every other: Text {
-        (species.get(other) else 0)
-          == (before.get(other) else 0) + Int(present.has(other) and not _rest.has(other))
-      }
-
-      species.increment(name)
-    }
-
-    if not present.is_empty() { any_plant += 1 }
-  }
-
-  Hits { surveyed, species, total: species.values().sum(), any_plant }
-}
-
-fn species_at(point: Point, height: Height) -> Set<Text> {
-  claim every species: Text { result.has(species) == touches(point, height, species) }
-  claim result.is_empty() != has_any_plant(point, height)
-
-  var present = Set<Text>()
-  for plant, _ in point.plants {
-    if height is :layer(layer) and plant.layer != layer { continue }
-    present.add(plant.species)
-  }
-
-  present
 }
 
 fn total_cover(hits: Hits) -> ExactCover {

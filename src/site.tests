@@ -1,4 +1,4 @@
-import ./transect { Plant }
+import ./transect { Plant, Transect }
 
 // A transect with these points. Each is "skipped", or has words such as "shrub:ivy", or has none.
 fn walk(points: [Str]) -> Section {

@@ -1,9 +1,10 @@
 // Lays out the summary of the whole site.
 import unicode
+import ./counting { Height }
 import ./cover
 import ./notation { any_layer_label, any_plant_label, total_label }
 import ./report
-import ./site { Height }
+import ./site
 import ./statistics { Figures }
 import ./survey { Section, Survey }
 
@@ -20,32 +21,32 @@ pub fn render(survey: Survey) -> Text {
   "{heading(survey.sections)}\n{left_out_lines(survey.sections).join("")}{site_table(survey)}"
 }
 
-fn is_surveyed(section: Section) -> Bool { cover.count_surveyed(section.transect) > 0 }
+fn is_surveyed(section: Section) -> Bool { counting.count_surveyed(section.transect) > 0 }
 
 fn heading(sections: [Section]) -> Text {
   claim result == expected_heading(sections)
 
   transects = sections.count(is_surveyed).with_noun("transect")
-  surveyed = sections.sum(section => cover.count_surveyed(section.transect))
-  empty = sections.sum(section => cover.count_points(section.transect, :empty))
-  skipped = sections.sum(section => cover.count_points(section.transect, :skipped))
+  surveyed = sections.sum(section => counting.count_surveyed(section.transect))
+  empty = sections.sum(section => counting.count_points(section.transect, :empty))
+  skipped = sections.sum(section => counting.count_points(section.transect, :skipped))
   "Site: {transects}, {report.describe_points(surveyed, empty, skipped)}"
 }
 
 spec fn expected_heading(sections: [Section]) -> [u8] {
-  transects = sections.count(section => cover.points_surveyed(section.transect) > 0)
+  transects = sections.count(section => counting.points_surveyed(section.transect) > 0)
   "Site: "
     + decimal_with_commas(transects)
     + (if transects == 1 { " transect, " } else { " transects, " })
     + report.expected_points(
-      sections.sum(section => cover.points_surveyed(section.transect)),
-      sections.sum(section => cover.points_that_are(section.transect, :empty)),
-      sections.sum(section => cover.points_that_are(section.transect, :skipped)),
+      sections.sum(section => counting.points_surveyed(section.transect)),
+      sections.sum(section => counting.points_that_are(section.transect, :empty)),
+      sections.sum(section => counting.points_that_are(section.transect, :skipped)),
     )
 }
 
 fn left_out_lines(sections: [Section]) -> List<Text> {
-  spec skipped = sections.filter(section => cover.points_surveyed(section.transect) == 0)
+  spec skipped = sections.filter(section => counting.points_surveyed(section.transect) == 0)
   claim result.size == skipped.size
   claim every at, line in result {
     line == "Transect " + skipped[at].name + " is left out, since no point was surveyed.\n"
@@ -56,7 +57,7 @@ fn left_out_lines(sections: [Section]) -> List<Text> {
 }
 
 fn site_table(survey: Survey) -> Text {
-  claim if survey.sections.all(section => cover.points_surveyed(section.transect) == 0) {
+  claim if survey.sections.all(section => counting.points_surveyed(section.transect) == 0) {
     result == "No point was surveyed, so the cover is unknown.\n"
   } else {
     result == unicode.format_table(table_rows(survey), alignments)
