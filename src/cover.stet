@@ -1,12 +1,12 @@
 // The arithmetic: how much of a transect each species covers in a layer.
 import ./counting { points_surveyed }
-import ./names { IndexPlace, index_place }
+import ./names { IndexEntry, index_entry }
 import ./transect { Plant, Transect }
 
 pub type Percent = Decimal(1)
 
-// A species that touched `hits` points in a layer. Its place is kept to make the sort quick.
-pub data SpeciesCover { species: Text, place: IndexPlace, hits: Int, cover: Percent }
+// A species that touched `hits` points in a layer.
+pub data SpeciesCover { species: IndexEntry, hits: Int, cover: Percent }
 
 pub data LayerCover { species: List<SpeciesCover>, total_hits: Int, total: Percent }
 
@@ -19,8 +19,8 @@ pub spec fn is_rounded_percent(percent: Percent, hits: Int, surveyed: Int) -> Bo
   (2 * percent.units - 1) * surveyed <= 2000 * hits < (2 * percent.units + 1) * surveyed
 }
 
-spec fn comes_before(a: SpeciesCover, b: SpeciesCover) -> Bool {
-  a.hits > b.hits or (a.hits == b.hits and index_place(a.species) <= index_place(b.species))
+spec fn is_in_order(a: SpeciesCover, b: SpeciesCover) -> Bool {
+  a.hits > b.hits or (a.hits == b.hits and index_entry(a.species.key) <= index_entry(b.species.key))
 }
 
 fn rounded_percent(hits: Int, surveyed: Int) -> Percent {
@@ -30,6 +30,12 @@ fn rounded_percent(hits: Int, surveyed: Int) -> Percent {
   Percent.units((2000 * hits + surveyed) / (2 * surveyed))
 }
 
+// The order of rows in the report and the summary: the higher cover first, and ties as in an index.
+// `lead` is above zero if a's exact cover is higher than b's, and below zero if it's lower.
+pub fn goes_before(lead: Int, a: IndexEntry, b: IndexEntry) -> Bool {
+  lead > 0 or (lead == 0 and a < b)
+}
+
 // The cover in one layer, with the commonest species first. It's none if no point was surveyed.
 pub fn of_layer(transect: Transect, layer: Str) -> LayerCover? {
   claim (result is none) == (points_surveyed(transect) == 0)
@@ -37,7 +43,7 @@ pub fn of_layer(transect: Transect, layer: Str) -> LayerCover? {
   // Each row has the right figures, and no species covers more than the whole transect.
   claim if result is some(found) {
     every row in found.species {
-      row.hits == points_with(transect, layer, row.species)
+      row.hits == points_with(transect, layer, row.species.key)
         and is_rounded_percent(row.cover, row.hits, points_surveyed(transect))
         and row.hits >= 1
         and row.cover <= 100
@@ -47,20 +53,20 @@ pub fn of_layer(transect: Transect, layer: Str) -> LayerCover? {
   // Every species that was noted in the layer has exactly one row.
   claim if result is some(found) {
     every species: Text {
-      found.species.any(row => row.species == species)
+      found.species.any(row => row.species.key == species)
         == (points_with(transect, layer, species) > 0)
     }
   }
 
   claim if result is some(found) {
     every i in 0..found.species.size {
-      every j in 0..i { found.species[i].species != found.species[j].species }
+      every j in 0..i { found.species[i].species.key != found.species[j].species.key }
     }
   }
 
   // The commonest species comes first, and ties go by name.
   claim if result is some(found) {
-    every i in 1..found.species.size { comes_before(found.species[i - 1], found.species[i]) }
+    every i in 1..found.species.size { is_in_order(found.species[i - 1], found.species[i]) }
   }
 
   // The total is the sum of the exact covers, however large that is.
@@ -71,13 +77,12 @@ pub fn of_layer(transect: Transect, layer: Str) -> LayerCover? {
 
   counted = try counting.count_hits(transect, :layer(layer))
   var rows = counted.species.map((species, hits) => SpeciesCover {
-    species,
-    place: index_place(species),
+    species: index_entry(species),
     hits,
     cover: rounded_percent(hits, counted.surveyed),
   })
 
-  rows.sort_with((a, b) => a.hits > b.hits or (a.hits == b.hits and a.place < b.place))
+  rows.sort_with((a, b) => goes_before(a.hits - b.hits, a.species, b.species))
   LayerCover {
     species: rows,
     total_hits: counted.total,

@@ -10,7 +10,7 @@ fn with_ground(length: Int, points: [Str]) -> Transect {
 
 fn figures(transect: Transect, layer: Str) -> Text {
   found = of_layer(transect, layer) else return "none"
-  rows = found.species.map(row => "{row.species} {row.cover}")
+  rows = found.species.map(row => "{row.species.key} {row.cover}")
   (rows + ["total {found.total}"]).join(", ")
 }
 

@@ -36,13 +36,13 @@ pub fn Name.first_word(self) -> Str {
   word
 }
 
-// Where a name stands in an index. It goes word by word, with a sign passed over as if it were a
-// space, and the whole key settles names that differ only in signs.
-pub data IndexPlace { words: Text, key: Text }
+// A name's key, with the words that place it in an index. Entries compare word by word, with a sign
+// passed over as if it were a space, and the whole key settles names that differ only in signs.
+pub data IndexEntry { words: Text, key: Text }
 
-pub IndexPlace is Ordered
+pub IndexEntry is Ordered
 
-pub fn index_place(key: Str) -> IndexPlace {
+pub fn index_entry(key: Str) -> IndexEntry {
   var words = ""
   for piece in key.split(' ') {
     if unicode.trim_where(piece, unicode.is_punctuation_or_symbol).is_empty() { continue }
@@ -52,7 +52,7 @@ pub fn index_place(key: Str) -> IndexPlace {
     words.push(' ')
   }
 
-  IndexPlace { words, key }
+  IndexEntry { words, key }
 }
 
 fn is_accent(c: Char) -> Bool {

@@ -82,7 +82,7 @@ fn layer_rows(survey: Survey, transect: Transect, layer: Str) -> List<List<Text>
   claim cover.of_layer(transect, layer) is some(found)
     and result.size == found.species.size + 1
     and (every at, row in found.species {
-      shows(result[at], survey.layers[layer], survey.species[row.species], row.hits, row.cover)
+      shows(result[at], survey.layers[layer], survey.species[row.species.key], row.hits, row.cover)
     })
     and shows(
       result[found.species.size],
@@ -96,7 +96,7 @@ fn layer_rows(survey: Survey, transect: Transect, layer: Str) -> List<List<Text>
   name = survey.layers[layer]
   var rows: List<List<Text>> = found.species.map(row => [
     name,
-    survey.species[row.species],
+    survey.species[row.species.key],
     row.hits.with_commas(),
     "{row.cover}%",
   ])

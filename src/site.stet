@@ -1,12 +1,12 @@
 // The cover of the whole site, from one cover for each surveyed transect.
 import big { Integer }
 import ./counting { Height, Hits, count_hits, is_count_of, points_surveyed }
-import ./names { IndexPlace, index_place }
+import ./cover { goes_before }
+import ./names { IndexEntry, index_entry }
 import ./statistics { ExactCover, Figures, are_exact, describes, is_within_hundred }
 import ./survey { Section }
 
-// A row keeps its name's place, so that the sort needn't work that out for each comparison.
-pub data SpeciesFigures { species: Text, place: IndexPlace, figures: Figures }
+pub data SpeciesFigures { species: IndexEntry, figures: Figures }
 
 // The figures' exact sums are fractions of `whole`.
 pub data Block { whole: Integer, species: List<SpeciesFigures>, total: Figures, any_plant: Figures }
@@ -41,20 +41,21 @@ spec fn is_block_of(found: Block, transects: [Hits]) -> Bool {
 // Whether each species that was noted has one row, with the right figures, and in the right place.
 spec fn are_rows_of(rows: [SpeciesFigures], transects: [Hits], whole: Int) -> Bool {
   (every row in rows {
-    describes(row.figures, species_covers(transects, row.species), whole)
+    describes(row.figures, species_covers(transects, row.species.key), whole)
       and is_within_hundred(row.figures)
   })
     and (every species: Text {
-      rows.any(row => row.species == species) == transects.any(hits => hits.species.has(species))
+      rows.any(row => row.species.key == species)
+        == transects.any(hits => hits.species.has(species))
     })
-    and rows.all_distinct(row => row.species)
+    and rows.all_distinct(row => row.species.key)
     and every i in 1..rows.size { is_in_order(rows[i - 1], rows[i]) }
 }
 
 spec fn is_in_order(a: SpeciesFigures, b: SpeciesFigures) -> Bool {
   a.figures.sum.value() > b.figures.sum.value()
     or (a.figures.sum.value() == b.figures.sum.value()
-      and index_place(a.species) <= index_place(b.species))
+      and index_entry(a.species.key) <= index_entry(b.species.key))
 }
 
 // The block for one height, with the highest mean first. It's none if no point was surveyed.
@@ -115,7 +116,9 @@ fn species_rows(transects: [Hits], whole: Integer) -> List<SpeciesFigures> {
 
   var rows = covers_by_species(transects)
     .map((species, found) => species_row(transects, species, found, whole))
-  rows.sort_with(goes_before)
+
+  // Every row has the same number of covers, so the higher sum has the higher mean.
+  rows.sort_with((a, b) => goes_before(a.figures.sum.compare(b.figures.sum), a.species, b.species))
   rows
 }
 
@@ -127,14 +130,14 @@ fn species_row(
 ) -> SpeciesFigures {
   proved require transects.size >= 1 and is_common_whole(whole.value(), transects)
   proved require found == species_covers(transects, species).filter(cover => cover.hits > 0)
-  claim result.species == species and is_within_hundred(result.figures)
-  claim result.place == index_place(species)
+  claim result.species.key == species and result.species == index_entry(species)
+  claim is_within_hundred(result.figures)
   claim describes(result.figures, species_covers(transects, species), whole.value())
 
   all: ProofOnly<List<ExactCover>> = proof_only(species_covers(transects, species))
   prove every cover in all { cover.hits <= cover.surveyed }
   figures = statistics.figures_of_sparse(found, transects.size, whole, all)
-  SpeciesFigures { species, place: index_place(species), figures }
+  SpeciesFigures { species: index_entry(species), figures }
 }
 
 // Each species' covers, on the transects where it was noted.
@@ -161,10 +164,4 @@ spec fn has_covers(covers: Map<Text, List<ExactCover>>, transects: [Hits], speci
   covers.has(species) == transects.any(hits => hits.species.has(species))
     and (covers.get(species) else [])
       == species_covers(transects, species).filter(cover => cover.hits > 0)
-}
-
-// Every row has the same number of covers, so the higher sum has the higher mean.
-fn goes_before(a: SpeciesFigures, b: SpeciesFigures) -> Bool {
-  order = a.figures.sum.compare(b.figures.sum)
-  order > 0 or (order == 0 and a.place < b.place)
 }

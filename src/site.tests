@@ -21,7 +21,7 @@ fn walk(points: [Str]) -> Section {
 
 fn means(sections: [Section], height: Height) -> Text {
   found = block(sections, height) else return "none"
-  rows = found.species.map(row => "{row.species} {row.figures.mean}")
+  rows = found.species.map(row => "{row.species.key} {row.figures.mean}")
   (rows + ["total {found.total.mean}", "any {found.any_plant.mean}"]).join(", ")
 }
 

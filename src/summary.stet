@@ -92,7 +92,7 @@ fn block_rows(survey: Survey, height: Height) -> List<List<Text>> {
   claim site.block(survey.sections, height) is some(found)
     and result.size == found.species.size + 2
     and (every at, row in found.species {
-      shows(result[at], title, survey.species[row.species], row.figures)
+      shows(result[at], title, survey.species[row.species.key], row.figures)
     })
     and shows(result[found.species.size], title, "(total)", found.total)
     and shows(result[found.species.size + 1], title, "(any plant)", found.any_plant)
@@ -103,7 +103,7 @@ fn block_rows(survey: Survey, height: Height) -> List<List<Text>> {
     :any_layer => any_layer_label
   }
 
-  var rows = block.species.map(row => cells(name, survey.species[row.species], row.figures))
+  var rows = block.species.map(row => cells(name, survey.species[row.species.key], row.figures))
   rows.push(cells(name, total_label, block.total))
   rows.push(cells(name, any_plant_label, block.any_plant))
   rows
