@@ -103,10 +103,6 @@ spec fn is_off_list(draft: Draft, name: Name) -> Bool {
   not draft.listed_on.is_empty() and not draft.listed_on.has(name.key)
 }
 
-spec fn takes_plants(transect: Transect, point: Int) -> Bool {
-  1 <= point <= transect.length and not is_marked_bare(transect, point)
-}
-
 // The key of the species that an entry means, whether it's a code or a full name.
 spec fn species_key(codes: Codes, name: Name) -> Text { codes.get(name.key) else name.key }
 
@@ -158,21 +154,78 @@ spec fn keeps_refusals(before: Draft, after: Draft, line: Line) -> Bool {
       has_mistake(after, :unknown_layer(layer.text))
     :plants(point, _, _) if not takes_plants(transect, point) =>
       keeps_point_refusal(transect, after, point)
-    :plants(point, layer, species) => every at, name in species {
-      (if is_off_list(before, name) { has_mistake(after, :unlisted_species(name.text)) })
-        and if is_repeat(before.codes, transect, point, layer, species, at) {
-          has_mistake(after, duplicate(before.codes, transect, point, layer, name, after.line))
-        }
+    :plants(point, layer, species) => every at in 0..species.size {
+      refuses_entry(before, after, transect, point, layer, species, at)
     }
   }
 }
 
+// Whether `species[at]` has its mistake if it's off the list, and its mistake if it's a repeat.
+spec fn refuses_entry(
+  before: Draft,
+  after: Draft,
+  transect: Transect,
+  point: Int,
+  layer: Name,
+  species: [Name],
+  at: Int,
+) -> Bool {
+  name = species[at]
+  (if is_off_list(before, name) { has_mistake(after, :unlisted_species(name.text)) })
+    and if is_repeat(before.codes, transect, point, layer, species, at) {
+      has_mistake(after, duplicate(before.codes, transect, point, layer, name, after.line))
+    }
+}
+
 spec fn keeps_point_refusal(transect: Transect, after: Draft, point: Int) -> Bool {
   if transect.points.get(point) is some(earlier) {
-    has_mistake(after, :already_marked(point, earlier.status, earlier.first_line))
+    has_mistake(after, :refused_point(point, :already_marked(earlier.status, earlier.first_line)))
   } else {
-    1 <= point <= transect.length or has_mistake(after, :no_such_point(point, transect.length))
+    1 <= point <= transect.length
+      or has_mistake(after, :refused_point(point, :no_such_point(transect.length)))
   }
+}
+
+// Nothing differs but one point of the latest transect, and it still takes plants.
+spec fn only_point_changes(before: [Section], after: [Section], point: Int) -> Bool {
+  if not only_current_changes(before, after) { return false }
+  (earlier, later) = (before[before.size - 1].transect, after[before.size - 1].transect)
+  takes_plants(later, point) and every other: Int {
+    other == point or identical(later.points.get(other), earlier.points.get(other))
+  }
+}
+
+// Whether the point has gained just these names, where a repeat keeps the first entry's line.
+spec fn notes_entries(before: Draft, after: Draft, point: Int, layer: Name, names: [Name]) -> Bool {
+  earlier = before.sections.last() else return false
+  later = after.sections.last() else return false
+  adds_spellings(before.codes, before.species, after.species, names) and every plant: Plant {
+    noted_on(later.transect, point, plant)
+      == (noted_on(earlier.transect, point, plant)
+        else if lists(before.codes, layer, names, plant) { after.line } else { none })
+  }
+}
+
+// Whether, of the first `done` names, each repeat and each that's off the list has gained a
+// mistake, and there's no new mistake without one of those.
+spec fn refuses_entries(
+  before: Draft,
+  after: Draft,
+  point: Int,
+  layer: Name,
+  species: [Name],
+  done: Int,
+) -> Bool {
+  section = before.sections.last() else return false
+  (codes, transect) = (before.codes, section.transect)
+  before.mistakes.is_prefix_of(after.mistakes)
+    and (after.mistakes.size == before.mistakes.size) == (every at in 0..done {
+      not is_repeat(codes, transect, point, layer, species, at)
+        and not is_off_list(before, species[at])
+    })
+    and every at in 0..done {
+      refuses_entry(before, after, transect, point, layer, species, at)
+    }
 }
 
 // One thing that a line can say about a point.

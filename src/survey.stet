@@ -4,9 +4,7 @@ part line_rules, reader
 import ./mistakes { Mistake, Problem }
 import ./names { Name }
 import ./notation { Line, Names }
-import ./transect {
-  Plant, PointCount, Refusal, Status, Transect, is_complete, is_marked_bare, noted_on,
-}
+import ./transect { Plant, PointCount, Status, Transect, is_complete, noted_on, takes_plants }
 
 // A transect, with the name and the line number of its heading.
 pub data Section { name: Text, line: Int, transect: Transect }
@@ -217,7 +215,7 @@ fn Draft.list_coded_species(edit self, codes: Names, species: Name) {
 // repeat, which is refused and keeps its first meaning.
 fn Draft.add_to_list(edit self, name: Name) -> Bool {
   if @listed_on.get(name.key) is some(first_line) {
-    @refuse(:repeated_species(name.text, first_line))
+    @refuse(:already_listed(name.text, first_line))
     return false
   }
 
@@ -239,94 +237,45 @@ fn Draft.mark(edit self, point: Int, status: Status) {
   proved require status != :vegetated and not @sections.is_empty()
   claim is_handled(old self, self, if status == :empty { :empty(point) } else { :skipped(point) })
 
-  edit section = @sections.last() else panic("a transect has been started")
-  length = section.transect.length
-  section.transect.mark(point, status, @line) catch refusal {
-    @refuse(match refusal {
-      :no_such_point => :no_such_point(point, length)
-      :already_marked(earlier, first_line) => :already_marked(point, earlier, first_line)
-      :duplicate(_) => panic("only a plant can be a duplicate")
-    })
+  current_transect(edit @sections).mark(point, status, @line) catch refusal {
+    @refuse(:refused_point(point, refusal))
   }
 }
 
+// A wrong layer or point gets one mistake for the whole line, and its names aren't looked at.
 fn Draft.note_plants(edit self, point: Int, layer: Name, species: Names) {
   proved require not @sections.is_empty()
   claim is_handled(old self, self, :plants(point, layer, species))
 
-  spec current = @sections.size - 1
-  spec before = @sections[current].transect
   if not @layers.has(layer.key) { return @refuse(:unknown_layer(layer.text)) }
+  current_transect(@sections).check_takes_plants(point) catch refusal {
+    return @refuse(:refused_point(point, refusal))
+  }
+
   for at, name in species {
-    // The earlier mistakes stay.
-    invariant (old @mistakes).is_prefix_of(@mistakes)
+    invariant only_point_changes(old @sections, @sections, point)
+    invariant notes_entries(old self, self, point, layer, species[..at])
+    invariant refuses_entries(old self, self, point, layer, species, at)
 
-    // The earlier transects are left alone.
-    invariant only_current_changes(old @sections, @sections)
-
-    // A refusal of the point itself can only come with the first name.
-    invariant at == 0 or takes_plants(before, point)
-    invariant if at == 0 {
-      identical(@sections[current].transect, before) and @mistakes == old @mistakes
-    }
-
-    invariant at == 0 or takes_plants(@sections[current].transect, point)
-
-    // The names so far are at this point, and a repeat of one keeps the first's line.
-    invariant every other: Int {
-      other == point
-        or identical(@sections[current].transect.points.get(other), before.points.get(other))
-    }
-
-    invariant every plant: Plant {
-      noted_on(@sections[current].transect, point, plant)
-        == (noted_on(before, point, plant)
-          else if lists(@codes, layer, species[..at], plant) { @line } else { none })
-    }
-
-    invariant adds_spellings(@codes, old @species, @species, species[..at])
-
-    // Each repeat so far is a mistake, as is each name that's off the list, and nothing else is.
-    invariant (@mistakes.size == (old @mistakes).size) == every done in 0..at {
-      not is_repeat(@codes, before, point, layer, species, done)
-        and not is_off_list(old self, species[done])
-    }
-
-    invariant every done in 0..at {
-      if is_repeat(@codes, before, point, layer, species, done) {
-        has_mistake(self, duplicate(@codes, before, point, layer, species[done], @line))
-      }
-    }
-
-    invariant every done in 0..at {
-      if is_off_list(old self, species[done]) {
-        has_mistake(self, :unlisted_species(species[done].text))
-      }
-    }
-
-    plant = Plant { layer: layer.key, species: @codes.get(name.key) else name.key }
-    _ = @species.get_or_insert(plant.species, name.text)
-    edit section = @sections.last() else panic("a transect has been started")
-    length = section.transect.length
-    var already_noted_on: Int? = none
-    section.transect.note(point, plant, @line) catch refusal {
-      match refusal {
-        :duplicate(first_line) => already_noted_on = first_line
-
-        // These are about the point, so once is enough for the line.
-        :no_such_point => return @refuse(:no_such_point(point, length))
-        :already_marked(earlier, first_line) =>
-          return @refuse(:already_marked(point, earlier, first_line))
-      }
-    }
-
-    // A name that's off the list was noted all the same, so that its duplicate is found too.
-    if not @listed_on.is_empty() and not @listed_on.has(name.key) {
-      @refuse(:unlisted_species(name.text))
-    }
-
-    if already_noted_on is some(first_line) {
-      @refuse(:duplicate(point, layer.text, name.text, first_line))
-    }
+    @note_plant(point, layer, name)
   }
 }
+
+fn Draft.note_plant(edit self, point: Int, layer: Name, name: Name) {
+  proved require @layers.has(layer.key)
+  proved require @sections.last() is some(section) and takes_plants(section.transect, point)
+
+  // A name that's off the list is noted all the same, so that its duplicate is found too.
+  if not @allows(name) { @refuse(:unlisted_species(name.text)) }
+
+  plant = Plant { layer: layer.key, species: @codes.get(name.key) else name.key }
+  _ = @species.get_or_insert(plant.species, name.text)
+  current_transect(edit @sections).note(point, plant, @line) catch repeat {
+    @refuse(:duplicate(point, layer.text, name.text, repeat.first_line))
+  }
+}
+
+// Without a list, any name is a species.
+fn Draft.allows(self, name: Name) -> Bool { @listed_on.is_empty() or @listed_on.has(name.key) }
+
+fn current_transect(sections: [Section]) -> edit Transect { sections[sections.size - 1].transect }

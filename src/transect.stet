@@ -20,10 +20,11 @@ pub type Transect { pub readonly length: PointCount, pub readonly points: Map<In
   // Nothing grows at an empty or a skipped point, and something does at every other.
   claim every _, point in @points { (point.status == :vegetated) == (point.plants.size > 0) }
 
-pub type Refusal =
-  | no_such_point
-  | already_marked(status: Status, first_line: Int)
-  | duplicate(first_line: Int)
+// Why a point can't take an entry, whatever species it names.
+pub type PointRefusal = no_such_point(length: Int) | already_marked(status: Status, first_line: Int)
+
+// A second entry for a plant at a point.
+pub data Duplicate { first_line: Int }
 
 pub fn Transect.new(length: PointCount) -> Transect {
   claim result.length == length and result.points.is_empty()
@@ -36,10 +37,13 @@ pub fn Transect.mark(edit self, number: Int, status: Status, line: Int) {
   proved require status != :vegetated
   claim succeeds == (1 <= number <= @length and not (old @points).has(number))
   claim if (old @points).get(number) is some(point) {
-    fails Refusal.already_marked(point.status, point.first_line)
+    fails PointRefusal.already_marked(point.status, point.first_line)
   }
 
-  claim if not (1 <= number <= @length) { fails Refusal.no_such_point }
+  claim if not (1 <= number <= @length) {
+    fails PointRefusal.no_such_point(length) and length == @length
+  }
+
   claim if succeeds {
     @points.get(number) is some(point) and point.status == status and point.first_line == line
   }
@@ -49,9 +53,9 @@ pub fn Transect.mark(edit self, number: Int, status: Status, line: Int) {
     other == number or identical(@points.get(other), (old @points).get(other))
   }
 
-  if not (1 <= number <= @length) { fail Refusal.no_such_point }
+  if not (1 <= number <= @length) { fail PointRefusal.no_such_point(@length) }
   if @points.get(number) is some(point) {
-    fail Refusal.already_marked(point.status, point.first_line)
+    fail PointRefusal.already_marked(point.status, point.first_line)
   }
 
   @points[number] = Point { status, first_line: line }
@@ -63,27 +67,42 @@ pub spec fn noted_on(transect: Transect, number: Int, plant: Plant) -> Int? {
   point.plants.get(plant)
 }
 
-pub spec fn is_marked_bare(transect: Transect, number: Int) -> Bool {
+spec fn is_marked_bare(transect: Transect, number: Int) -> Bool {
   transect.points.get(number) is some(point) and point.status != :vegetated
 }
 
-// Records that a plant touched a point.
-pub fn Transect.note(edit self, number: Int, plant: Plant, line: Int) {
-  // A second entry is refused with the line of the first.
-  claim if noted_on(old self, number, plant) is some(first) { fails Refusal.duplicate(first) }
+pub spec fn takes_plants(transect: Transect, number: Int) -> Bool {
+  1 <= number <= transect.length and not is_marked_bare(transect, number)
+}
 
-  // So is a plant where nothing grew or nobody looked, with the line that said so.
-  claim if (old @points).get(number) is some(point) and point.status != :vegetated {
-    fails Refusal.already_marked(point.status, point.first_line)
+pub fn Transect.check_takes_plants(self, number: Int) {
+  claim succeeds == takes_plants(self, number)
+  claim if not (1 <= number <= @length) {
+    fails PointRefusal.no_such_point(length) and length == @length
   }
 
-  claim if not (1 <= number <= @length) { fails Refusal.no_such_point }
+  // A plant is refused where nothing grew or nobody looked, with the line that said so.
+  claim if @points.get(number) is some(point) and point.status != :vegetated {
+    fails PointRefusal.already_marked(point.status, point.first_line)
+  }
+
+  if not (1 <= number <= @length) { fail PointRefusal.no_such_point(@length) }
+  if @points.get(number) is some(point) and point.status != :vegetated {
+    fail PointRefusal.already_marked(point.status, point.first_line)
+  }
+}
+
+// Records that a plant touched a point, which has passed `check_takes_plants`.
+pub fn Transect.note(edit self, number: Int, plant: Plant, line: Int) {
+  proved require takes_plants(self, number)
+
+  // A second entry is refused with the line of the first.
+  claim if noted_on(old self, number, plant) is some(first) {
+    fails Duplicate { first_line: first }
+  }
 
   // No other plant, at this point or elsewhere, gets in the way.
-  claim succeeds
-    == (1 <= number <= @length
-      and not is_marked_bare(old self, number)
-      and noted_on(old self, number, plant) is none)
+  claim succeeds == (noted_on(old self, number, plant) is none)
 
   // The entry is kept, and no other is lost or made up.
   claim if succeeds { noted_on(self, number, plant) == line }
@@ -97,13 +116,8 @@ pub fn Transect.note(edit self, number: Int, plant: Plant, line: Int) {
 
   claim if fails { identical(self, old self) }
 
-  if not (1 <= number <= @length) { fail Refusal.no_such_point }
-  if @points.get(number) is some(known) {
-    if known.status != :vegetated { fail Refusal.already_marked(known.status, known.first_line) }
-    if known.plants.get(plant) is some(first_line) { fail Refusal.duplicate(first_line) }
-  }
-
   edit point = @points.get_or_insert(number, Point { status: :vegetated, first_line: line })
+  if point.plants.get(plant) is some(first_line) { fail Duplicate { first_line } }
   point.plants[plant] = line
 }
 
