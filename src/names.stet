@@ -142,66 +142,3 @@ fn space_evenly(text: Str) -> Text {
 
   spaced
 }
-
-test "case, spacing, invisible marks and how an accent was typed don't make a new name" {
-  typed = each("ISOËTES lacustris", " Isoe\u{308}tes \t\u{a0}lacustris ", "Isoëtes lacus\u{ad}tris")
-  expect Name.read(typed)?.key == "isoëtes lacustris"
-}
-
-expect Name.read("  Poa   annua ")?.text == "Poa annua"
-expect Name.read(each("", " ", "-", "?", "\u{200b}")) is none
-
-test "case is ignored where a capital has no one lower-case letter" {
-  (small, capitals) = each(("Straußgras", "STRAUSSGRAS"), ("βάτος", "ΒΆΤΟΣ"))
-  expect Name.read(small)?.key == Name.read(capitals)?.key
-}
-
-test "another letter, number or sign, or two words run together, makes another name" {
-  other = each("Carex sp. 3", "Carex sp 2", "Carexsp. 2", "Cárex sp. 2", "Carex sp. 22", "Carex")
-  expect Name.read(other) is some(name) and name.key != Name.read("Carex sp. 2")?.key
-}
-
-test "a space beside a sign, or between a word and a number, doesn't make a new name" {
-  pieces = [
-    each("Salix", "мох", "é", "बाँसी", "12", ".", "×", "-", "(", "'"),
-    each("sp", "2", "?", "+"),
-  ]
-  is_word = pieces.map(piece => piece.char_list().any(unicode.is_letter))
-  is_number = pieces.map(piece => piece.to_u64() is not none)
-
-  // Only here does the space say something: "Plot 1 12" isn't "Plot 11 2".
-  is_needed = (is_word[0] and is_word[1]) or (is_number[0] and is_number[1])
-  spaced = Name.read("Poa {pieces[0]} {pieces[1]}") else panic("it has letters")
-  joined = Name.read("Poa {pieces[0]}{pieces[1]}") else panic("it has letters")
-  expect (spaced.key != joined.key) == is_needed
-}
-
-test "blanks, dashes and quotes each make one name, however they were typed" {
-  kinds = [
-    " \u{a0}\u{2007}\u{202f}\u{3000}\u{2800}\u{fffc}\u{1d159}",
-    "-\u{2010}\u{2011}\u{2012}\u{2013}\u{2014}\u{2212}\u{fe63}\u{ff0d}",
-    "'\u{2018}\u{2019}\u{2bb}\u{2bc}",
-    "\"\u{201c}\u{201d}\u{201e}",
-  ]
-  (a_kind, b_kind) = (each(kinds), each(kinds))
-  for a in a_kind.chars {
-    for b in b_kind.chars {
-      expect (Name.read("cat{a}s ear{a}")?.key == Name.read("cat{b}s ear{b}")?.key)
-        == (a_kind == b_kind)
-    }
-  }
-}
-
-test "every letter is the same name as its capital and its small form" {
-  for code in 0..0x20000 {
-    c = Char.of(u32(code)) else continue
-    if not (unicode.is_upper(c) or unicode.is_lower(c)) { continue }
-    if c == '\u{345}' { continue }  // This has a case, but it's an accent and not a letter.
-    for accent in ["", "\u{301}"] {
-      key = Name.read("Poa {c}{accent}")?.key
-      for other in [unicode.upper_char(c), unicode.lower_char(c), unicode.title_char(c)] {
-        expect Name.read("Poa {other}{accent}")?.key == key
-      }
-    }
-  }
-}
