@@ -9,16 +9,16 @@ pub fn tidy(text: Str) -> Text { unicode.words(text).join(" ") }
 
 // Returns none if there's no letter or digit, as in a dash that stands for "nothing here".
 pub fn Name.read(typed: Str) -> Name? {
-  // A difference that nobody can see mustn't let a duplicate through.
-  var visible = ""
-  for c in typed.chars {
-    if not unicode.is_default_ignorable(c) { visible.push_char(c) }
-  }
-
-  // Unicode calls some quotes letters, and folds one accent to a letter, so both have to have one.
+  visible = without_invisibles(typed)
   key = key_of(visible)
-  if not (has_letter_or_digit(visible) and has_letter_or_digit(key)) { return none }
+  if not is_name(visible, key) { return none }
   Name { key, text: tidy(typed) }
+}
+
+// A letter or a digit has to be in what was typed, and still be in the key. Either alone can
+// mislead: Unicode calls the quote "ʼ" a letter, and the key has "ι" for the accent U+0345.
+fn is_name(visible: Str, key: Str) -> Bool {
+  has_letter_or_digit(visible) and has_letter_or_digit(key)
 }
 
 fn has_letter_or_digit(text: Str) -> Bool {
@@ -59,6 +59,45 @@ fn is_accent(c: Char) -> Bool {
   unicode.category(c) is :nonspacing_mark | :spacing_mark | :enclosing_mark
 }
 
+// A difference that nobody can see mustn't let a duplicate through.
+fn without_invisibles(typed: Str) -> Text {
+  var visible = ""
+  for c in typed.chars {
+    if not unicode.is_default_ignorable(c) { visible.push_char(c) }
+  }
+
+  visible
+}
+
+// Each step takes away one kind of difference, and its comment says why it can't come sooner.
+fn key_of(visible: Str) -> Text {
+  caseless = unicode.name_key(visible)
+
+  // After case, or a narrow voicing mark would become an accent and move in among a letter's own.
+  usual = map_chars(caseless, usual_width)
+
+  // After case and widths, which leave "İ" and its wide form as a plain "i" and a dot.
+  one_i = merge_turkish_i(usual)
+
+  // After widths and the i, which leave accents to join to their letters, as "ｶﾞ" becomes "ガ".
+  joined = unicode.nfc(one_i)
+
+  // After the accents are joined, so that an "s" and a comma below are seen as "ș".
+  plain = map_chars(joined, plain_form)
+
+  // After the plain forms, which turn some letters into signs, and some signs into spaces.
+  spaced = space_evenly(plain)
+
+  // After spacing, which leaves just one plain space to look for.
+  join_strokes(spaced)
+}
+
+fn map_chars(text: Str, change: fn(Char) -> Char) -> Text {
+  var changed = ""
+  for c in text.chars { changed.push_char(change(c)) }
+  changed
+}
+
 // The usual character for a fullwidth or a halfwidth form. NFKC of a whole name would also make
 // "①" into "1", so it's only used on these.
 fn usual_width(c: Char) -> Char {
@@ -80,21 +119,8 @@ fn in_step(c: Char, first: Char, usual_first: Char) -> Char {
   Char.of(u32(Int(usual_first) + Int(c) - Int(first))) else panic("it's a Hangul letter")
 }
 
-fn key_of(visible: Str) -> Text {
-  // Turkish pairs I with ı and İ with i, and other languages pair I with i, so all four are one.
-  // Widths change after case, and before accents are joined up, since "ｶﾞ" has to become "ガ".
-  var folded = ""
-  for c in unicode.name_key(visible.replace("ı", "i")).chars { folded.push_char(usual_width(c)) }
-  joined = unicode.nfc(folded.replace("i\u{307}", "i"))
-
-  var plain = ""
-  for c in joined.chars { plain.push_char(plain_form(c)) }
-  spaced = space_evenly(plain)
-
-  // A space after a sign doesn't count, even before the stroke that joins "=" to make "≠".
-  if not spaced.contains(" \u{338}") { return spaced }
-  space_evenly(unicode.nfc(spaced.replace(" \u{338}", "\u{338}")))
-}
+// Turkish pairs I with ı and İ with i, and other languages pair I with i, so all four are one.
+fn merge_turkish_i(caseless: Str) -> Text { caseless.replace("ı", "i").replace("i\u{307}", "i") }
 
 // Pasted text and word processors bring in characters that pass for the keyboard's own.
 fn plain_form(c: Char) -> Char {
@@ -141,4 +167,12 @@ fn space_evenly(text: Str) -> Text {
   }
 
   spaced
+}
+
+// A space doesn't count before the stroke U+0338, which joins "=" to make "≠". The new sign then
+// needs its own spacing. Dropping that space any sooner would save this work, but would part some
+// spellings that have other accents beside the stroke.
+fn join_strokes(take spaced: Text) -> Text {
+  if not spaced.contains(" \u{338}") { return spaced }
+  space_evenly(unicode.nfc(spaced.replace(" \u{338}", "\u{338}")))
 }

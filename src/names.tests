@@ -14,7 +14,7 @@ test "case, spacing, invisible marks and how an accent was typed don't make a ne
 }
 
 expect Name.read("  Poa   annua ")?.text == "Poa annua"
-expect Name.read(each("", " ", "-", "?", "\u{200b}")) is none
+expect Name.read(each("", " ", "-", "?", "\u{200b}", "\u{345}")) is none
 
 test "case is ignored where a capital has no one lower-case letter" {
   (small, capitals) = each(("Straußgras", "STRAUSSGRAS"), ("βάτος", "ΒΆΤΟΣ"))
@@ -181,4 +181,23 @@ test "a wide or narrow form doesn't part two spellings that are otherwise one na
   (one, other) =
     each(("İﾞ", "Iﾞ"), ("ᾳﾟ", "αιﾟ"), ("＝\u{338}a", "＝ \u{338}a"), ("＝\u{338}a", "≠ a"))
   expect key("Poa {one}") == key("Poa {other}")
+}
+
+test "the key's steps come in an order that keeps these spellings together" {
+  (one, other) = each(
+    ("Ｉ\u{307}", "i"),
+    ("ı\u{307}", "i"),
+    ("ı\u{301}", "í"),
+    ("ｓ\u{326}", "ş"),
+    ("=\u{2800} \u{338}a", "≠a"),
+    ("ș \u{338}\u{327}", "ş \u{338}\u{327}"),
+    ("=\u{301} \u{338}", "= \u{301} \u{338}"),
+  )
+  expect key("Poa {one}") == key("Poa {other}")
+}
+
+// README.md gives this limit.
+test "İ keeps its dot when an accent below or a kana voicing mark comes between" {
+  (one, other) = each(("İ\u{323}", "I\u{323}"), ("İ\u{3099}", "I\u{3099}"), ("İ\u{3099}", "İﾞ"))
+  expect key(one) != key(other)
 }
