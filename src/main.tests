@@ -1,8 +1,7 @@
 // These tests run the real main on a simulated machine.
 import tasks
 import server/scenarios { CommandResult, run_command, start_command }
-
-const heath: [u8] = embed "../examples/heath.tally"
+import ./tool { expect_refusal, expect_report, expect_result, heath, with_tool }
 
 const heath_report = """
   Transect North ridge: 5 points surveyed (including 1 empty), 1 skipped
@@ -17,25 +16,14 @@ const heath_report = """
 
   """
 
-fn with_tool(scene: fn()) {
-  scenarios.run(main, autostart: false, files: [("heath", heath.utf8_lossy())], scene)
-}
-
 test "the example is read from a file or from standard input" with scenarios {
-  with_tool(() => {
-    expect run_command("heath") == CommandResult { stdout: heath_report }
-    for arguments in ["", "-"] {
-      expect run_command(arguments, input: heath.utf8_lossy())
-        == CommandResult { stdout: heath_report }
-    }
-  })
+  expect_report("", heath_report, "heath")
+  for arguments in ["", "-"] { expect_report(heath, heath_report, arguments) }
 }
 
 test "a tally saved on Windows reads the same" with scenarios {
-  input = "\u{feff}" + heath.utf8_lossy().trim().replace("\n", "\r\n")
-  with_tool(() => {
-    expect run_command("", input: input) == CommandResult { stdout: heath_report }
-  })
+  input = "\u{feff}" + heath.trim().replace("\n", "\r\n")
+  expect_report(input, heath_report)
 }
 
 test "a skipped transect has no cover, and an empty one has zero" with scenarios {
@@ -49,29 +37,21 @@ test "a skipped transect has no cover, and an empty one has zero" with scenarios
     ground  (total)     0   0.0%
 
     """
-  with_tool(() => {
-    expect run_command("", input: input) == CommandResult { stdout: expected }
-  })
+  expect_report(input, expected)
 }
 
 test "a duplicate gives both lines, and no figures" with scenarios {
-  with_tool(() => {
-    expect run_command("", input: heath.utf8_lossy() + "1 ground: thymus praecox\n")
-      == CommandResult {
-        exit_code: 1,
-        stderr: "tally: line 14: duplicate: \"thymus praecox\" in layer \"ground\" at point 1 was already noted on line 5\n",
-      }
-  })
+  expect_refusal(
+    heath + "1 ground: thymus praecox\n",
+    `line 14: duplicate: "thymus praecox" in layer "ground" at point 1 was already noted on line 5`,
+  )
 }
 
 test "a list with Chinese commas isn't counted as one species" with scenarios {
-  with_tool(() => {
-    expect run_command("", input: "layers: 地面\ntransect A: 1 point\n1 地面: 芒，白茅，芒\n")
-      == CommandResult {
-        exit_code: 1,
-        stderr: "tally: line 3: a name can't have any kind of comma, colon, semicolon or \"#\" in it: put a plain \",\" between names\n",
-      }
-  })
+  expect_refusal(
+    "layers: 地面\ntransect A: 1 point\n1 地面: 芒，白茅，芒\n",
+    `line 3: a name can't have any kind of comma, colon, semicolon or "#" in it: put a plain "," between names`,
+  )
 }
 
 test "a point that's skipped with a remark isn't counted as surveyed" with scenarios {
@@ -83,13 +63,10 @@ test "a point that's skipped with a remark isn't counted as surveyed" with scena
     3 empty
     4 ground: skipped (flooded)
     """
-  with_tool(() => {
-    expect run_command("", input: input) == CommandResult {
-      exit_code: 1,
-      stderr: `tally: line 6: "empty", "skipped" and "none" can't be names: leave out a layer where nothing grew, or mark the whole point, as in "3 empty"`
-        + "\n",
-    }
-  })
+  expect_refusal(
+    input,
+    `line 6: "empty", "skipped" and "none" can't be names: leave out a layer where nothing grew, or mark the whole point, as in "3 empty"`,
+  )
 }
 
 test "a transect may be called empty, and a plant's name may start with none" with scenarios {
@@ -108,9 +85,7 @@ test "a transect may be called empty, and a plant's name may start with none" wi
     ground  (total)             3  150.0%
 
     """
-  with_tool(() => {
-    expect run_command("", input: input) == CommandResult { stdout: expected }
-  })
+  expect_report(input, expected)
 }
 
 test "a listed species is spelled as the list does, and has a row only where it was noted"
@@ -138,9 +113,7 @@ test "a listed species is spelled as the list does, and has a row only where it 
     shrub   (total)            1   33.3%
 
     """
-  with_tool(() => {
-    expect run_command("", input: input) == CommandResult { stdout: expected }
-  })
+  expect_report(input, expected)
 }
 
 test "with a list, another spelling doesn't hide a duplicate" with scenarios {
@@ -152,12 +125,7 @@ test "with a list, another spelling doesn't hide a duplicate" with scenarios {
     1 shrub: Salix x rubens
     2 empty
     """
-  with_tool(() => {
-    expect run_command("", input: input) == CommandResult {
-      exit_code: 1,
-      stderr: "tally: line 5: \"Salix x rubens\" isn't one of the listed species\n",
-    }
-  })
+  expect_refusal(input, `line 5: "Salix x rubens" isn't one of the listed species`)
 }
 
 test "a species has one row under its full name, however it was typed" with scenarios {
@@ -186,9 +154,7 @@ test "a species has one row under its full name, however it was typed" with scen
     shrub   (total)              1   25.0%
 
     """
-  with_tool(() => {
-    expect run_command("", input: input) == CommandResult { stdout: expected }
-  })
+  expect_report(input, expected)
 }
 
 test "the summary has one row for a species, however it was typed" with scenarios {
@@ -214,9 +180,7 @@ test "the summary has one row for a species, however it was typed" with scenario
     ground  (any plant)         2   87.5%  12.5%   75.0%   100.0%
 
     """
-  with_tool(() => {
-    expect run_command("--site", input: input) == CommandResult { stdout: expected }
-  })
+  expect_report(input, expected, "--site")
 }
 
 test "a code may be respelled or name a layer or a transect, and ties go by the full name"
@@ -240,9 +204,7 @@ test "a code may be respelled or name a layer or a transect, and ties go by the 
     G      (total)          4  100.0%
 
     """
-  with_tool(() => {
-    expect run_command("", input: input) == CommandResult { stdout: expected }
-  })
+  expect_report(input, expected)
 }
 
 test "a mistake with a code gives its line, and no figures" with scenarios {
@@ -268,19 +230,13 @@ test "a mistake with a code gives its line, and no figures" with scenarios {
       `line 2: "empty", "skipped" and "none" can't be names: leave out a layer where nothing grew, or mark the whole point, as in "3 empty"`,
     ),
   )
-  with_tool(() => {
-    expect run_command("", input: "layers: ground\n{lines}")
-      == CommandResult { exit_code: 1, stderr: "tally: {message}\n" }
-  })
+  expect_refusal("layers: ground\n{lines}", message)
 }
 
 fn expect_duplicate(first: Str, again: Str) {
   input = "layers: ground\ntransect A: 1 point\n1 ground: {first}\n1 ground: {again}\n"
   entry = "\"{again}\" in layer \"ground\" at point 1"
-  stderr = "tally: line 4: duplicate: {entry} was already noted on line 3\n"
-  with_tool(() => {
-    expect run_command("", input: input) == CommandResult { exit_code: 1, stderr }
-  })
+  expect_refusal(input, "line 4: duplicate: {entry} was already noted on line 3")
 }
 
 test "another way to type a quote doesn't hide a duplicate" with scenarios {
@@ -313,9 +269,7 @@ test "quotes don't split a species or a layer, though single and double stay apa
     0-6'   (total)          4  100.0%
 
     """
-  with_tool(() => {
-    expect run_command("", input: input) == CommandResult { stdout: expected }
-  })
+  expect_report(input, expected)
 }
 
 test "another way to type a character doesn't hide a duplicate" with scenarios {
@@ -344,9 +298,7 @@ test "a listed species may be typed with wide characters or cedillas" with scena
     ground  (total)      8  200.0%
 
     """
-  with_tool(() => {
-    expect run_command("", input: input) == CommandResult { stdout: expected }
-  })
+  expect_report(input, expected)
 }
 
 test "a space before a number doesn't hide a duplicate" with scenarios {
@@ -362,10 +314,7 @@ test "a space before a number doesn't let a code stand for two species" with sce
     transect A: 1 point
     1 ground: C①
     """
-  stderr = "tally: line 3: \"C ①\" was already listed on line 2\n"
-  with_tool(() => {
-    expect run_command("", input: input) == CommandResult { exit_code: 1, stderr }
-  })
+  expect_refusal(input, `line 3: "C ①" was already listed on line 2`)
 }
 
 test "a space doesn't split a numbered species, and another kind of number does" with scenarios {
@@ -386,9 +335,7 @@ test "a space doesn't split a numbered species, and another kind of number does"
     ground  (total)     9  225.0%
 
     """
-  with_tool(() => {
-    expect run_command("", input: input) == CommandResult { stdout: expected }
-  })
+  expect_report(input, expected)
 }
 
 test "tied species go word by word, and a sign is passed over" with scenarios {
@@ -415,9 +362,7 @@ test "tied species go word by word, and a sign is passed over" with scenarios {
     ground  (total)             12  600.0%
 
     """
-  with_tool(() => {
-    expect run_command("", input: input) == CommandResult { stdout: expected }
-  })
+  expect_report(input, expected)
 }
 
 test "tied species go word by word in the summary too" with scenarios {
@@ -439,24 +384,23 @@ test "tied species go word by word in the summary too" with scenarios {
     ground  (any plant)           2  100.0%   0.0%  100.0%   100.0%
 
     """
-  with_tool(() => {
-    expect run_command("--site", input: input) == CommandResult { stdout: expected }
-  })
+  expect_report(input, expected, "--site")
 }
 
-test "no input, a missing file and help" with scenarios {
-  with_tool(() => {
-    expect run_command("")
-      == CommandResult { exit_code: 1, stderr: "tally: the input has no transects\n" }
-    expect run_command("x")
-      == CommandResult { exit_code: 2, stderr: "tally: \"x\": no such file or folder\n" }
-    expect run_command("--site missing.tally") == CommandResult {
-      exit_code: 2,
-      stderr: "tally: \"missing.tally\": no such file or folder\n",
-    }
+test "no input is refused" with scenarios { expect_refusal("", "the input has no transects") }
 
-    expect run_command("--help").stdout.contains("transect North ridge: 3 points")
-    expect run_command("--help").stdout.contains("species CAVU, ling: Calluna vulgaris")
+test "a missing file is named, with or without --site" with scenarios {
+  (arguments, file) = each(("x", "x"), ("--site missing.tally", "missing.tally"))
+  stderr = "tally: \"{file}\": no such file or folder\n"
+  expect_result(arguments, "", CommandResult { exit_code: 2, stderr })
+}
+
+test "the help shows a transect, codes and --site" with scenarios {
+  with_tool(() => {
+    help = run_command("--help").stdout
+    expect help.contains("transect North ridge: 3 points")
+    expect help.contains("species CAVU, ling: Calluna vulgaris")
+    expect help.contains("--site")
   })
 }
 
@@ -469,10 +413,7 @@ test "a second file is refused, and not ignored" with scenarios {
 }
 
 test "a line that isn't UTF-8 is a mistake, even as the last comment" with scenarios {
-  with_tool(() => {
-    expect run_command("", input: concat([heath, "# N", [u8(0xe9)]]))
-      == CommandResult { exit_code: 1, stderr: "tally: line 14: the line isn't UTF-8 text\n" }
-  })
+  expect_refusal(concat([heath, "# N", [u8(0xe9)]]), "line 14: the line isn't UTF-8 text")
 }
 
 test "columns line up, whatever the width of a name's characters" with scenarios {
@@ -485,14 +426,12 @@ test "columns line up, whatever the width of a name's characters" with scenarios
     地面   (total)     2  200.0%
 
     """
-  with_tool(() => {
-    expect run_command("", input: input) == CommandResult { stdout: expected }
-  })
+  expect_report(input, expected)
 }
 
 // Changes one byte of the example, or truncates it there.
 test "damaged input doesn't hang or crash the program" (position: u16, new_byte: u8?) {
-  var input = copy heath
+  var input = copy heath.bytes
   index = Int(position) % input.size
   if new_byte is some(byte) { input[index] = byte } else { input.truncate(index) }
   _ = tasks.isolated(limits: tasks.Limits { cpu: :total(1s), memory: 1 << 28 }, () => {

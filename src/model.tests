@@ -1,11 +1,11 @@
 // Compares the command with a slow model that's written from the spec and shares none of its code.
 import random
 import server/scenarios { CommandResult, run_command }
-import ./main
 import ./tallies {
   Checklist, Fieldwork, Layer, Line, Names, Slip, Species, Style, Typed, layer_text, site_text,
   species_text,
 }
+import ./tool { with_tool }
 
 type Styles = List<Style> where it.size <= 3
 type Slips = List<Slip> where 1 <= it.size <= 4
@@ -372,7 +372,7 @@ fn with_bars(report: Str) -> Text {
 }
 
 fn expect_outcome(input: Str, expected: CommandResult, arguments: Str = "") {
-  scenarios.run(main.main, autostart: false, () => {
+  with_tool(() => {
     outcome = run_command(arguments, input: input)
     expect CommandResult { ..outcome, stdout: with_bars(outcome.stdout) } == expected
   })
@@ -410,7 +410,7 @@ test "a skipped transect changes no row, and nor does walking one twice over" (w
     }
   }
 
-  scenarios.run(main.main, autostart: false, () => {
+  with_tool(() => {
     rows = summary_table(lines)
     expect summary_table(lines, "transect Bog: 1 point\n1 skipped\n") == rows
     expect summary_table(doubled) == rows
@@ -434,7 +434,7 @@ test "adding a list changes no figure, and moves no row" (work: Fieldwork, extra
     with scenarios {
   var lines = tallies.sound_tally(Fieldwork { ..work, list: none }), rng = random.new(work.seed)
   arguments = each("", "--site")
-  scenarios.run(main.main, autostart: false, () => {
+  with_tool(() => {
     unlisted = run_command(arguments, input: tallies.type_out(lines, []))
     tallies.add_list(edit lines, extra, [], edit rng)
     listed = run_command(arguments, input: tallies.type_out(lines, []))
@@ -449,7 +449,7 @@ test "typing codes gives the same answer as typing every name in full" (
 ) with scenarios {
   lines = tallies.sound_tally(Fieldwork { ..work, list })
   arguments = each("", "--site")
-  scenarios.run(main.main, autostart: false, () => {
+  with_tool(() => {
     coded = run_command(arguments, input: tallies.type_out(lines, []))
     expect coded.exit_code == 0
     expect coded == run_command(arguments, input: tallies.type_out(in_full(lines), []))

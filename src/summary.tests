@@ -1,19 +1,9 @@
 // These tests run the real main with --site, on a simulated machine.
-import server/scenarios { CommandResult, run_command }
-import ./main
-
-const example: [u8] = embed "../examples/site.tally"
-
-fn with_tool(scene: fn()) {
-  scenarios.run(main.main, autostart: false, files: [("site", example.utf8_lossy())], scene)
-}
+import server/scenarios
+import ./tool { expect_refusal, expect_report }
 
 fn expect_summary(input: Str, expected: Str) {
-  with_tool(() => {
-    for arguments in ["--site", "- --site"] {
-      expect run_command(arguments, input: input) == CommandResult { stdout: expected }
-    }
-  })
+  for arguments in ["--site", "- --site"] { expect_report(input, expected, arguments) }
 }
 
 // A transect whose first points have these entries, and whose others are empty.
@@ -42,10 +32,7 @@ test "the example is summed up by layer, and then with height ignored" with scen
     (any layer)  (any plant)           2   87.5%  12.5%   75.0%   100.0%
 
     """
-  with_tool(() => {
-    expect run_command("--site site") == CommandResult { stdout: expected }
-    expect run_command("--help").stdout.contains("--site")
-  })
+  expect_report("", expected, "--site site")
 }
 
 test "one transect has no standard error, and species are spelled as listed" with scenarios {
@@ -163,21 +150,19 @@ test "a duplicate gets its message, and no summary" with scenarios {
     1 ground: Poa annua
     1 ground: poa annua
     """
-  with_tool(() => {
-    expect run_command("--site", input: input) == CommandResult {
-      exit_code: 1,
-      stderr: "tally: line 6: duplicate: \"poa annua\" in layer \"ground\" at point 1 was already noted on line 5\n",
-    }
-  })
+  expect_refusal(
+    input,
+    `line 6: duplicate: "poa annua" in layer "ground" at point 1 was already noted on line 5`,
+    "--site",
+  )
 }
 
 test "the summary's labels are refused, with or without the option" with scenarios {
   input = "layers: ground\ntransect A: 1 point\n1 ground: Poa annua, (Any Plant)\n"
   arguments = each("", "--site")
-  with_tool(() => {
-    expect run_command(arguments, input: input) == CommandResult {
-      exit_code: 1,
-      stderr: "tally: line 3: \"(any plant)\" can't be a name, since the site summary uses it\n",
-    }
-  })
+  expect_refusal(
+    input,
+    `line 3: "(any plant)" can't be a name, since the site summary uses it`,
+    arguments,
+  )
 }

@@ -1,6 +1,6 @@
 // Draws species that all have the same cover, types each in any way, and checks the rows' order.
 import server/scenarios { run_command }
-import ./main
+import ./tool { with_tool }
 
 // The words, numbers and signs of a name, in the order that they compare, with ways to type each.
 table Piece | is_sign: Bool | typings: List<Text> {
@@ -66,7 +66,7 @@ test "tied species stand as in an index, however they're typed" (tie: Tie) with 
   input = "layers: g\ntransect A: 1 point\n1 g: {names.map(name => type_out(name)).join(", ")}\n"
   expected = names.sorted_by(name => place(name)).map(name => type_out(name))
   arguments = each("", "--site")
-  scenarios.run(main.main, autostart: false, () => {
+  with_tool(() => {
     rows = run_command(arguments, input: input).stdout.lines()[2..]
     shown = rows.map(row => copy row[1..].trim().cut_text("  ").0)
     expect shown.filter(name => not name.starts_with("(")) == expected

@@ -14,6 +14,7 @@ pub fn expect_result(arguments: Str, input: [u8], expected: CommandResult) {
   with_tool(() => { expect run_command(arguments, input: input) == expected })
 }
 
+// The command prints just this, and succeeds.
 pub fn expect_report(input: Str, report: Str, arguments: Str = "") {
   expect_result(arguments, input, CommandResult { stdout: report })
 }
