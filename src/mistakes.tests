@@ -1,6 +1,35 @@
 // What the command says of a tally that it refuses.
 import server/scenarios
-import ./tool { expect_refusal }
+import ./tool { expect_refusal, heath }
+
+test "a duplicate gives both lines, and no figures" with scenarios {
+  expect_refusal(
+    heath + "1 ground: thymus praecox\n",
+    `line 14: duplicate: "thymus praecox" in layer "ground" at point 1 was already noted on line 5`,
+  )
+}
+
+test "a list with Chinese commas isn't counted as one species" with scenarios {
+  expect_refusal(
+    "layers: 地面\ntransect A: 1 point\n1 地面: 芒，白茅，芒\n",
+    `line 3: a name can't have any kind of comma, colon, semicolon or "#" in it: put a plain "," between names`,
+  )
+}
+
+test "a point that's skipped with a remark isn't counted as surveyed" with scenarios {
+  input = """
+    layers: ground, shrub
+    transect Marsh: 4 points
+    1 ground: Carex nigra
+    2 ground: Carex nigra
+    3 empty
+    4 ground: skipped (flooded)
+    """
+  expect_refusal(
+    input,
+    `line 6: "empty", "skipped" and "none" can't be names: leave out a layer where nothing grew, or mark the whole point, as in "3 empty"`,
+  )
+}
 
 test "a point that's left out, recorded twice or off the end is refused" with scenarios {
   expect_refusal(
@@ -22,4 +51,8 @@ test "a label is refused in the report's spelling, however it was typed" with sc
     "layers: ground, ( Any Layer )\ntransect A: 1 point\n1 empty\n",
     `line 1: "(any layer)" can't be a name, since the site summary uses it`,
   )
+}
+
+test "a line that isn't UTF-8 is a mistake, even as the last comment" with scenarios {
+  expect_refusal(concat([heath, "# N", [u8(0xe9)]]), "line 14: the line isn't UTF-8 text")
 }

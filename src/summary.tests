@@ -1,4 +1,4 @@
-// These tests run the real main with --site, on a simulated machine.
+// What the command prints with --site.
 import server/scenarios
 import ./tool { expect_refusal, expect_report }
 
@@ -102,6 +102,28 @@ test "species with the same exact mean go by name" with scenarios {
   expect_summary(input, expected)
 }
 
+test "tied species go word by word in the summary too" with scenarios {
+  input = """
+    layers: ground
+    transect A: 1 point
+    1 ground: Meadow-grass, Meadow vetchling, Cat's-ear
+    transect B: 1 point
+    1 ground: Meadow foxtail, Cat´s-ear
+    """
+  expected = """
+    Site: 2 transects, 2 points surveyed (including 0 empty), 0 skipped
+    Layer   Species           Found    Mean     SE  Lowest  Highest
+    ground  Cat's-ear             2  100.0%   0.0%  100.0%   100.0%
+    ground  Meadow foxtail        1   50.0%  50.0%    0.0%   100.0%
+    ground  Meadow-grass          1   50.0%  50.0%    0.0%   100.0%
+    ground  Meadow vetchling      1   50.0%  50.0%    0.0%   100.0%
+    ground  (total)               2  250.0%  50.0%  200.0%   300.0%
+    ground  (any plant)           2  100.0%   0.0%  100.0%   100.0%
+
+    """
+  expect_summary(input, expected)
+}
+
 test "the lengths' common multiple needn't fit an Int" with scenarios {
   var input = "layers: g\n"
   for length in [2, 3, 5, 7, 11, 13, 17, 19, 23, 29, 31, 37, 41, 43, 47, 53] {
@@ -117,6 +139,32 @@ test "the lengths' common multiple needn't fit an Int" with scenarios {
     g      Zea             16   10.5%  3.4%    1.9%    50.0%
     g      (total)         16  100.0%  0.0%  100.0%   100.0%
     g      (any plant)     16   89.5%  3.4%   50.0%    98.1%
+
+    """
+  expect_summary(input, expected)
+}
+
+test "the summary has one row for a species, however it was typed" with scenarios {
+  input = """
+    layers: ground
+    species FEOV: Festuca ovina
+    species THPR: Thymus praecox
+    transect North: 2 points
+    1 ground: FEOV, THPR
+    2 ground: FEOV
+    transect South: 4 points
+    1 ground: Festuca ovina
+    2 ground: Festuca ovina
+    3 ground: Thymus praecox
+    4 empty
+    """
+  expected = """
+    Site: 2 transects, 6 points surveyed (including 1 empty), 0 skipped
+    Layer   Species         Found    Mean     SE  Lowest  Highest
+    ground  Festuca ovina       2   75.0%  25.0%   50.0%   100.0%
+    ground  Thymus praecox      2   37.5%  12.5%   25.0%    50.0%
+    ground  (total)             2  112.5%  37.5%   75.0%   150.0%
+    ground  (any plant)         2   87.5%  12.5%   75.0%   100.0%
 
     """
   expect_summary(input, expected)
