@@ -2,8 +2,8 @@
 import random
 import server/scenarios { CommandResult, run_command }
 import ./tallies {
-  Checklist, Fieldwork, Layer, Line, Names, Slip, Species, Style, Typed, layer_text, site_text,
-  species_text,
+  Checklist, Fieldwork, Layer, Line, Names, Slip, Species, Style, Typed, layer_text, species_text,
+  transect_text,
 }
 import ./tool { with_tool }
 
@@ -69,14 +69,14 @@ fn percent(hits: Int, surveyed: Int) -> Text {
 
 // The part of the report for the heading at `at`, with a bar between its columns.
 fn expected_section(lines: [Line], at: Int) -> Text {
-  :heading(site, length) = lines[at] else panic("it's a heading")
+  :heading(transect, length) = lines[at] else panic("it's a heading")
   records = body(lines, at)
   skipped = records.count(line => line is :mark(_, :skipped))
   empty = records.count(line => line is :mark(_, :empty))
   surveyed = length - skipped
   points = if surveyed == 1 { "1 point" } else { "{surveyed} points" }
-  var text =
-    "Transect {site_text(site)}: {points} surveyed (including {empty} empty), {skipped} skipped\n"
+  title = transect_text(transect)
+  var text = "Transect {title}: {points} surveyed (including {empty} empty), {skipped} skipped\n"
   if surveyed == 0 {
     return text + "No point was surveyed, so the cover is unknown.\n"
   }
@@ -184,12 +184,12 @@ fn expected_summary(as_typed: [Line]) -> Text {
   lines = in_full(as_typed)
   var walks = List<(Int, Int)>(), left_out = "", length_in_all = 0
   for at, line in lines {
-    :heading(site, length) = line else continue
+    :heading(transect, length) = line else continue
     length_in_all += length
     if body(lines, at).count(record => record is :mark(_, :skipped)) < length {
       walks.push((at, length))
     } else {
-      left_out.add("Transect {site_text(site)} is left out, since no point was surveyed.\n")
+      left_out.add("Transect {transect_text(transect)} is left out, since no point was surveyed.\n")
     }
   }
 
@@ -303,12 +303,14 @@ fn line_mistakes(lines: [Line]) -> List<Text> {
 
           listed.push((typed.name, at + 1))
         }
-        :heading(site, points) => {
+        :heading(transect, points) => {
           same = lines[..at].find_where(
-            earlier => earlier is :heading(other, _) and other.name == site.name
+            earlier => earlier is :heading(other, _) and other.name == transect.name
           )
           if same is some(first) {
-            problems.push("transect \"{site_text(site)}\" was already started on line {first + 1}")
+            problems.push(
+              "transect \"{transect_text(transect)}\" was already started on line {first + 1}"
+            )
           }
 
           length = points
@@ -364,7 +366,7 @@ fn expected_outcome(lines: [Line]) -> CommandResult {
   CommandResult { exit_code: 1, stderr: mistakes.map(mistake => "tally: {mistake}\n").join("") }
 }
 
-// Puts a bar for the padding between columns, which the examples in main.tests check.
+// Puts a bar for the padding between columns, which the examples in report.tests check.
 fn with_bars(report: Str) -> Text {
   var text: Text = report
   while text.contains("   ") { text = text.replace("   ", "  ") }
@@ -401,9 +403,9 @@ test "a skipped transect changes no row, and nor does walking one twice over" (w
     with scenarios {
   lines = tallies.sound_tally(work)
   at = lines.find_where(line => line is :heading(_, _)) else panic("it's sound")
-  :heading(site, length) = lines[at] else panic("it's a heading")
+  :heading(transect, length) = lines[at] else panic("it's a heading")
   var doubled = copy lines
-  doubled[at] = :heading(site, 2 * length)
+  doubled[at] = :heading(transect, 2 * length)
   for record in body(lines, at) {
     if record is :plants(point, _, _) | :mark(point, _) {
       doubled.insert(at + 1 + body(doubled, at).size, tallies.renumbered(record, point + length))

@@ -7,7 +7,7 @@ fn expect_summary(input: Str, expected: Str) {
 }
 
 // A transect whose first points have these entries, and whose others are empty.
-fn walk(name: Str, length: Int, entries: [Str]) -> Text {
+fn typed_transect(name: Str, length: Int, entries: [Str]) -> Text {
   lines = List.filled_by(length, at => "{at + 1} {entries.get(at) else "empty"}\n")
   "transect {name}: {length} points\n" + lines.join("")
 }
@@ -68,8 +68,8 @@ test "one transect has no standard error, and species are spelled as listed" wit
 
 test "one layer has no block for any layer, and ties round up" with scenarios {
   input = "layers: ground\n"
-    + walk("A", 8, ["ground: Poa, Carex, Zea", "ground: Zea", "ground: Zea"])
-    + walk("B", 1, [])
+    + typed_transect("A", 8, ["ground: Poa, Carex, Zea", "ground: Zea", "ground: Zea"])
+    + typed_transect("B", 1, [])
   expected = """
     Site: 2 transects, 9 points surveyed (including 6 empty), 0 skipped
     Layer   Species      Found   Mean     SE  Lowest  Highest
@@ -85,10 +85,10 @@ test "one layer has no block for any layer, and ties round up" with scenarios {
 
 test "species with the same exact mean go by name" with scenarios {
   input = "layers: ground\n"
-    + walk("A", 10, ["ground: Zea, Agrostis", "ground: Agrostis", "ground: Agrostis"])
-    + walk("B", 10, ["ground: Zea", "ground: Zea"])
-    + walk("C", 3, ["ground: Poa", "ground: Poa"])
-    + walk("D", 3, ["ground: Poa"])
+    + typed_transect("A", 10, ["ground: Zea, Agrostis", "ground: Agrostis", "ground: Agrostis"])
+    + typed_transect("B", 10, ["ground: Zea", "ground: Zea"])
+    + typed_transect("C", 3, ["ground: Poa", "ground: Poa"])
+    + typed_transect("D", 3, ["ground: Poa"])
   expected = """
     Site: 4 transects, 26 points surveyed (including 18 empty), 0 skipped
     Layer   Species      Found   Mean     SE  Lowest  Highest
@@ -129,7 +129,7 @@ test "the lengths' common multiple needn't fit an Int" with scenarios {
   for length in [2, 3, 5, 7, 11, 13, 17, 19, 23, 29, 31, 37, 41, 43, 47, 53] {
     var entries = List<Str>.filled(length - 1, "g: Poa")
     entries[0] = "g: Poa, Zea"
-    input.add(walk("T{length}", length, entries))
+    input.add(typed_transect("T{length}", length, entries))
   }
 
   expected = """

@@ -24,10 +24,10 @@ pub table Layer | title: Str {
   canopy        | "Canopée Ⅱ a"
 }
 
-pub table Site | title: Str {
-  ridge        | "ridge ½"
-  fen          | "Fen #2, 09:30"
-  peak         | "Névé d'Arolla"
+pub table TransectName | title: Str {
+  ridge                | "ridge ½"
+  fen                  | "Fen #2, 09:30"
+  peak                 | "Névé d'Arolla"
 }
 
 // The ways to type a name that mustn't make it another name.
@@ -73,7 +73,7 @@ fn widened(title: Str) -> Text {
 
 pub fn species_text(typed: Typed<Species>) -> Text { spell(typed.name.title, typed.spelling) }
 pub fn layer_text(typed: Typed<Layer>) -> Text { spell(typed.name.title, typed.spelling) }
-pub fn site_text(typed: Typed<Site>) -> Text { spell(typed.name.title, typed.spelling) }
+pub fn transect_text(typed: Typed<TransectName>) -> Text { spell(typed.name.title, typed.spelling) }
 
 // Lines that say nothing, though some look as if they might.
 pub table Aside | text: Str {
@@ -102,7 +102,7 @@ pub type Line =
   | layers(Layers)
   | species(Names)
   | coded(codes: Names, species: Typed<Species>)
-  | heading(site: Typed<Site>, length: Int)
+  | heading(transect: Typed<TransectName>, length: Int)
   | plants(point: Int, layer: Typed<Layer>, species: Names)
   | mark(point: Int, Mark)
 
@@ -118,7 +118,7 @@ fn line_text(line: Line, style: Style) -> Text {
     :species(species) =>
       "{keyword("species", style)}{colon(style)}{listed(species.map(species_text), style)}"
     :coded(codes, species) => "{keyword("species", style)} {listed(codes.map(species_text), style)}{colon(style)}{species_text(species)}"
-    :heading(site, length) => "{keyword("transect", style)} {site_text(site)}{colon(style)}{length} {keyword("points", style)}"
+    :heading(transect, length) => "{keyword("transect", style)} {transect_text(transect)}{colon(style)}{length} {keyword("points", style)}"
     :plants(point, layer, species) =>
       "{point} {layer_text(layer)}{colon(style)}{listed(species.map(species_text), style)}"
     :mark(point, mark) => "{point} {keyword(mark.name, style)}"
@@ -184,7 +184,9 @@ pub fn sound_tally(work: Fieldwork) -> List<Line> {
     var records = List<Line>()
     for at, visit in walk.visits { records.append(visit_lines(at + 1, visit, layers, codings)) }
     rng.shuffle(edit records)
-    lines.push(:heading(Typed { name: Site.all[index], spelling: walk.spelling }, walk.visits.size))
+    lines.push(
+      :heading(Typed { name: TransectName.all[index], spelling: walk.spelling }, walk.visits.size)
+    )
     lines.append(records)
   }
 
@@ -266,7 +268,7 @@ pub type Slip =
   | change_number(Number)
   | mark_again(Mark)
   | note_again(Typed<Layer>, Names)
-  | add_heading(Typed<Site>)
+  | add_heading(Typed<TransectName>)
   | change_layers(Layers)
   | list_more(Names)
   | list_anywhere(Names)
@@ -296,7 +298,7 @@ pub fn make_slip(edit lines: List<Line>, slip: Slip, edit rng: random.Rng) {
     :change_number(number) => lines[at] = renumbered(lines[at], number)
     :mark_again(mark) => lines.insert(max(at, elsewhere), :mark(point, mark))
     :note_again(layer, names) => lines.insert(max(at, elsewhere), :plants(point, layer, names))
-    :add_heading(site) => lines.insert(elsewhere, :heading(site, 1))
+    :add_heading(transect) => lines.insert(elsewhere, :heading(transect, 1))
     :change_layers(layers) =>
       lines[lines.find_where(line => line is :layers(_)) else at] = :layers(layers)
     :list_more(names) => lines.insert(after_layers(lines), :species(names))
@@ -308,7 +310,7 @@ pub fn make_slip(edit lines: List<Line>, slip: Slip, edit rng: random.Rng) {
 
 pub fn renumbered(line: Line, number: Int) -> Line {
   match line {
-    :heading(site, _) => :heading(site, max(number, 1))
+    :heading(transect, _) => :heading(transect, max(number, 1))
     :plants(_, layer, names) => :plants(number, layer, names)
     :mark(_, mark) => :mark(number, mark)
     else => line
