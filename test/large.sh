@@ -1,6 +1,7 @@
 #!/bin/sh
 # Runs a tally far larger than any real survey: one transect of 200,000 points and 50,000 species.
 set -eu
+. "$(dirname "$0")/helpers.sh"
 
 awk 'BEGIN {
   print "layers: ground, shrub"
@@ -12,11 +13,12 @@ awk 'BEGIN {
   }
 }' > in
 
-"$PROGRAM" in > out
+expect_exit 0 "$PROGRAM" in
 grep -qxF 'Transect Long: 150,000 points surveyed (including 50,000 empty), 50,000 skipped' out
 grep -qx 'ground  *Poa  *100,000  *66\.7%' out
 grep -qx 'ground  *(total)  *200,000  *133\.3%' out
 [ "$(grep -c 'Carex sp\. [0-9]*  *2  *0\.0%$' out)" -eq 50000 ]
+mv out report
 
 # A list of all the species, half on one line and half on lines of their own, changes nothing.
 awk '{ print }
@@ -26,17 +28,15 @@ NR == 1 {
   print ""
   for (n = 25000; n < 50000; n++) print "species: Carex sp. " n
 }' in > listed
-"$PROGRAM" listed > listed_out
-cmp out listed_out
+expect_exit 0 "$PROGRAM" listed
+cmp report out
 
 # The last of them is refused if it's left off.
-code=0
-grep -vx 'species: Carex sp\. 49999' listed | "$PROGRAM" > out 2> err || code=$?
-[ "$code" -eq 1 ]
+grep -vx 'species: Carex sp\. 49999' listed | expect_exit 1 "$PROGRAM"
 [ ! -s out ]
 printf 'tally: line %d: "Carex sp. 49999" isn'\''t one of the listed species\n' 225000 225001 | cmp - err
 
-# Nor does giving each species two codes, and typing them at most of the points.
+# Giving each species two codes, and typing them at most of the points, changes nothing.
 awk 'NR % 3 == 0 { sub(/Poa/, "P"); sub(/Carex sp\. /, "C") }
 NR % 3 == 1 { sub(/Poa/, "grass"); sub(/Carex sp\. /, "sedge ") }
 { print }
@@ -44,13 +44,11 @@ NR == 1 {
   print "species P, grass: Poa"
   for (n = 0; n < 50000; n++) print "species C" n ", sedge " n ": Carex sp. " n
 }' in > coded
-"$PROGRAM" coded > coded_out
-cmp listed_out coded_out
+expect_exit 0 "$PROGRAM" coded
+cmp report out
 
 # A duplicate is found however far it is from the first entry.
 echo '2 ground: Poa' >> in
-code=0
-"$PROGRAM" in > out 2> err || code=$?
-[ "$code" -eq 1 ]
+expect_exit 1 "$PROGRAM" in
 [ ! -s out ]
 grep -q 'line 200003: duplicate: .* on line 4$' err

@@ -1,6 +1,7 @@
 #!/bin/sh
 # Sums up a site far larger than any real one: 20,600 transects of 600 lengths, and 20,001 species.
 set -eu
+. "$(dirname "$0")/helpers.sh"
 
 awk 'BEGIN {
   print "layers: ground, shrub"
@@ -31,12 +32,10 @@ shrub        (any plant)         600   0.0%  0.0%    0.0%   100.0%
 (any layer)  (any plant)      20,600  51.5%  0.1%   50.0%   100.0%
 END
 
-"$PROGRAM" --site in > out
+expect_exit 0 "$PROGRAM" --site in
 grep -v Carex out | diff expected -
 [ "$(grep -c 'Carex sp\. [0-9]*  *1  *0\.0%  *0\.0%  *0\.0%  *50\.0%$' out)" -eq 40000 ]
 
 if [ -w /dev/full ]; then
-  code=0
-  "$PROGRAM" --site in > /dev/full 2> err || code=$?
-  [ "$code" -eq 3 ]
+  expect_exit 3 sh -c '"$PROGRAM" --site in > /dev/full'
 fi
