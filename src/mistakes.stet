@@ -29,7 +29,7 @@ pub fn Mistake.message(self) -> Text {
   }
 
   reason: Text = match @problem {
-    :malformed(malformed) => malformed.message
+    :malformed(malformed) => malformed.message()
     :layers_not_first => "declare the layers first, as in \"layers: ground, shrub, canopy\""
     :layers_again(first_line) => "the layers were already declared on line {first_line}"
     :repeated_layer(layer) => "the layer \"{layer}\" is declared twice"

@@ -1,5 +1,6 @@
 // Reads one line of a tally. Whether it fits with the other lines is for the survey module to say.
 import unicode
+import ./labels { Label }
 import ./names { Name }
 import ./transect { PointCount }
 
@@ -15,21 +16,35 @@ pub type Line =
   | empty(point: Int)
   | skipped(point: Int)
 
-pub table Malformed | message: Str {
-  not_utf8          | "the line isn't UTF-8 text"
-  control           | "the line has a control character in it"
-  unknown           | "expected \"layers:\", \"species:\", \"transect\" or a point's number"
-  bad_transect      | "expected \"transect NAME: N points\", where N is at least 1"
-  bad_number        | "a point's number is a whole number, from 1 to the transect's last"
-  bad_point         | "expected \"empty\", \"skipped\" or \"LAYER: SPECIES\" after the point's number"
-  several_species   | "a line with a code lists just one species"
-  missing_name      | "a name is missing, or has no letter or digit in it"
-  punctuation       | "a name can't have \":\", \";\" or \"#\" in it: put commas between names, and give each layer and comment its own line"
-  other_list_mark   | "a name can't have any kind of comma, colon, semicolon or \"#\" in it: put a plain \",\" between names"
-  reserved          | "\"empty\", \"skipped\" and \"none\" can't be names: leave out a layer where nothing grew, or mark the whole point, as in \"3 empty\""
-  total_label       | "\"(total)\" can't be a name: leave out totals, since the report works them out"
-  any_plant_label   | "\"(any plant)\" can't be a name, since the site summary uses it"
-  any_layer_label   | "\"(any layer)\" can't be a name, since the site summary uses it"
+pub type Malformed =
+  | not_utf8
+  | control
+  | unknown
+  | bad_transect
+  | bad_number
+  | bad_point
+  | several_species
+  | missing_name
+  | punctuation
+  | other_list_mark
+  | reserved
+  | label(Label)
+
+pub fn Malformed.message(self) -> Text {
+  match self {
+    :not_utf8 => "the line isn't UTF-8 text"
+    :control => "the line has a control character in it"
+    :unknown => "expected \"layers:\", \"species:\", \"transect\" or a point's number"
+    :bad_transect => "expected \"transect NAME: N points\", where N is at least 1"
+    :bad_number => "a point's number is a whole number, from 1 to the transect's last"
+    :bad_point => "expected \"empty\", \"skipped\" or \"LAYER: SPECIES\" after the point's number"
+    :several_species => "a line with a code lists just one species"
+    :missing_name => "a name is missing, or has no letter or digit in it"
+    :punctuation => "a name can't have \":\", \";\" or \"#\" in it: put commas between names, and give each layer and comment its own line"
+    :other_list_mark => "a name can't have any kind of comma, colon, semicolon or \"#\" in it: put a plain \",\" between names"
+    :reserved => "\"empty\", \"skipped\" and \"none\" can't be names: leave out a layer where nothing grew, or mark the whole point, as in \"3 empty\""
+    :label(label) => "\"{label.text}\" can't be a name{label.why}"
+  }
 }
 
 // These are refused in a list, where a slip such as "Poa; Carex" or "Poa # grazed" would
@@ -51,17 +66,6 @@ const separators = Set.of(
     "\u{204f}\u{2e32}\u{2e34}\u{2e35}\u{2e41}\u{2e49}\u{2e4c}",  // turned, raised and the like
   ].flat_map(marks => marks.char_list())
 )
-
-// What the report calls a layer's total. A species of this name would look like a second, wrong
-// one.
-pub const total_label = "(total)"
-const total_key: Text = Name.read(total_label)?.key else panic("it has letters")
-
-// The same goes for the site summary's own row and block.
-pub const any_plant_label = "(any plant)"
-pub const any_layer_label = "(any layer)"
-const any_plant_key: Text = Name.read(any_plant_label)?.key else panic("it has letters")
-const any_layer_key: Text = Name.read(any_layer_label)?.key else panic("it has letters")
 
 pub fn parse(bytes: [u8]) -> Line {
   typed = bytes.utf8() else fail Malformed.not_utf8
@@ -123,9 +127,7 @@ fn parse_name(text: Str) -> Name {
   if unicode.nfkc(text).char_list().any(c => separators.has(c)) { fail Malformed.other_list_mark }
   name = Name.read(text) else fail Malformed.missing_name
   if is_remark(name) { fail Malformed.reserved }
-  if name.key == total_key { fail Malformed.total_label }
-  if name.key == any_plant_key { fail Malformed.any_plant_label }
-  if name.key == any_layer_key { fail Malformed.any_layer_label }
+  if labels.matching(name) is some(label) { fail Malformed.label(label) }
   name
 }
 

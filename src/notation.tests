@@ -138,19 +138,22 @@ test "the punctuation that belongs in a name is kept" {
 
 test "no name can pass for the report's total" {
   total = each("(total)", " (TOTAL)", "( total )", "(to\u{ad}tal)", "（ｔｏｔａｌ）")
-  expect parse("1 ground: Poa, {total}") fails :total_label
-  expect parse("{each("layers", "species")}: {total}") fails :total_label
+  expect parse("1 ground: Poa, {total}") fails :label(:total)
+  expect parse("{each("layers", "species")}: {total}") fails :label(:total)
+  expect Malformed.label(:total).message()
+    == `"(total)" can't be a name: leave out totals, since the report works them out`
   expect parse("1 ground: total") == :plants(1, name("ground"), [name("total")])
 }
 
 test "no species or layer can pass for one of the site summary's labels" {
-  (word, refusal) = each(("plant", Malformed.any_plant_label), ("layer", Malformed.any_layer_label))
+  (word, refusal) =
+    each(("plant", Malformed.label(:any_plant)), ("layer", Malformed.label(:any_layer)))
   label = each("(any {word})", "(ANY {word.upper_ascii()})", "( a\u{ad}ny  {word} )")
   for line in ["layers: a, {label}", "species: {label}", "1 {label}: Poa", "1 a: Poa, {label}"] {
     expect parse(line) fails Malformed(reason) and reason == refusal
   }
 
-  expect refusal.message == "\"(any {word})\" can't be a name, since the site summary uses it"
+  expect refusal.message() == "\"(any {word})\" can't be a name, since the site summary uses it"
   expect parse("transect {label}: 1 point") == :transect(name(label), 1)
   expect parse("1 ground: any {word}") == :plants(1, name("ground"), [name("any {word}")])
 }

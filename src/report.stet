@@ -2,7 +2,7 @@
 import unicode
 import ./counting
 import ./cover { Percent }
-import ./notation { total_label }
+import ./labels { Label }
 import ./survey { Section, Survey }
 import ./transect { Plant, Transect, noted_on }
 
@@ -100,7 +100,7 @@ fn layer_rows(survey: Survey, transect: Transect, layer: Str) -> List<List<Text>
     row.hits.with_commas(),
     "{row.cover}%",
   ])
-  rows.push([name, total_label, found.total_hits.with_commas(), "{found.total}%"])
+  rows.push([name, Label.total.text, found.total_hits.with_commas(), "{found.total}%"])
   rows
 }
 

@@ -2,7 +2,7 @@
 import unicode
 import ./counting { Height }
 import ./cover
-import ./notation { any_layer_label, any_plant_label, total_label }
+import ./labels { Label }
 import ./report
 import ./site
 import ./statistics { Figures }
@@ -100,12 +100,12 @@ fn block_rows(survey: Survey, height: Height) -> List<List<Text>> {
   block = site.block(survey.sections, height) else panic("a point was surveyed")
   name: Str = match height {
     :layer(layer) => survey.layers[layer]
-    :any_layer => any_layer_label
+    :any_layer => Label.any_layer.text
   }
 
   var rows = block.species.map(row => cells(name, survey.species[row.species.key], row.figures))
-  rows.push(cells(name, total_label, block.total))
-  rows.push(cells(name, any_plant_label, block.any_plant))
+  rows.push(cells(name, Label.total.text, block.total))
+  rows.push(cells(name, Label.any_plant.text, block.any_plant))
   rows
 }
 
