@@ -47,15 +47,16 @@ pub fn Malformed.message(self) -> Text {
   }
 }
 
-// These are refused in a list, where a slip such as "Poa; Carex" or "Poa # grazed" would
-// otherwise be counted as a species.
-const stray_punctuation = ascii_set(":;#")
+// The marks in a slip such as "Poa; Carex" or "Poa # grazed", which has its own advice.
+const stray_punctuation = ":;#"
 
-// Other keyboards type other marks, and "芒，白茅" is no more one species than "Poa; Carex" is.
-// These leave out the wide and small forms, such as "，", which NFKC turns into one of them.
+// No species or layer has any of these in it, or a slip would be counted as a species. Other
+// keyboards type other marks, and "芒，白茅" is no more one species than "Poa; Carex" is. The wide
+// and small forms, such as "，", are left out, since NFKC turns each into one of these.
 const separators = Set.of(
   [
-    ",:;#",
+    ",",
+    stray_punctuation,
     "\u{3001}",                                                  // Chinese and Japanese
     "\u{60c}\u{61b}",                                            // Arabic
     "\u{55d}",                                                   // Armenian
@@ -123,12 +124,18 @@ fn parse_point(point: Int, text: Str) -> Line {
 fn parse_list(text: Str) -> Names { text.split(',').map(item => parse_name(item)) }
 
 fn parse_name(text: Str) -> Name {
-  if text.find_in(stray_punctuation) is not none { fail Malformed.punctuation }
-  if unicode.nfkc(text).char_list().any(c => separators.has(c)) { fail Malformed.other_list_mark }
+  if has_separator(text) { fail separator_advice(text) }
   name = Name.read(text) else fail Malformed.missing_name
   if is_remark(name) { fail Malformed.reserved }
   if labels.matching(name) is some(label) { fail Malformed.label(label) }
   name
+}
+
+fn has_separator(text: Str) -> Bool { unicode.nfkc(text).char_list().any(c => separators.has(c)) }
+
+// Chooses the message for a name that's refused for a separator.
+fn separator_advice(text: Str) -> Malformed {
+  if stray_punctuation.bytes.any(mark => text.has(mark)) { :punctuation } else { :other_list_mark }
 }
 
 // Whether it says that no plant was seen, as "skipped (flooded)" does. "None-so-pretty" is a plant.

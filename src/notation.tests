@@ -130,6 +130,11 @@ test "two names are read as two or refused, whichever script's mark is between t
   expect listed == [name("Poa"), name("Carex")]
 }
 
+test "a plain colon, semicolon or # gets its own advice, whatever other marks a name has" {
+  expect parse("1 ground: 芒，白茅{each(":", ";", "#")} Poa") fails :punctuation
+  expect parse(each("1 ground: 芒；白茅", "1 ground, shrub: Poa")) fails :other_list_mark
+}
+
 test "the punctuation that belongs in a name is kept" {
   species =
     each("Carex cf. flacca?", "Poa (s.l.)", "Rosa 'Peace'", "ポア・アンヌア", "苔草（未定）？")
