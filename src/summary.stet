@@ -1,15 +1,12 @@
 // Lays out the summary of the whole site.
-import unicode
 import ./counting { Height }
-import ./cover
 import ./labels { Label }
-import ./report
+import ./layout { Row, percent_text, spells }
 import ./site
 import ./statistics { Figures }
 import ./survey { Section, Survey }
 
-const titles: List<Text> = ["Layer", "Species", "Found", "Mean", "SE", "Lowest", "Highest"]
-const alignments: List<unicode.Align> = [:left, :left, :right, :right, :right, :right, :right]
+const titles: Row = ["Layer", "Species", "Found", "Mean", "SE", "Lowest", "Highest"]
 
 pub fn render(survey: Survey) -> Text {
   claim result
@@ -30,7 +27,7 @@ fn heading(sections: [Section]) -> Text {
   surveyed = sections.sum(section => counting.count_surveyed(section.transect))
   empty = sections.sum(section => counting.count_points(section.transect, :empty))
   skipped = sections.sum(section => counting.count_points(section.transect, :skipped))
-  "Site: {transects}, {report.describe_points(surveyed, empty, skipped)}"
+  "Site: {transects}, {layout.describe_points(surveyed, empty, skipped)}"
 }
 
 spec fn expected_heading(sections: [Section]) -> [u8] {
@@ -38,7 +35,7 @@ spec fn expected_heading(sections: [Section]) -> [u8] {
   "Site: "
     + decimal_with_commas(transects)
     + (if transects == 1 { " transect, " } else { " transects, " })
-    + report.expected_points(
+    + layout.expected_points(
       sections.sum(section => counting.points_surveyed(section.transect)),
       sections.sum(section => counting.points_that_are(section.transect, :empty)),
       sections.sum(section => counting.points_that_are(section.transect, :skipped)),
@@ -60,20 +57,12 @@ fn site_table(survey: Survey) -> Text {
   claim if survey.sections.all(section => counting.points_surveyed(section.transect) == 0) {
     result == "No point was surveyed, so the cover is unknown.\n"
   } else {
-    result == unicode.format_table(table_rows(survey), alignments)
+    result
+      == layout.table_text(titles, heights(survey).flat_map(height => block_rows(survey, height)))
   }
 
-  if not survey.sections.any(is_surveyed) { return report.unknown_cover }
-  unicode.format_table(table_rows(survey), alignments)
-}
-
-fn table_rows(survey: Survey) -> List<List<Text>> {
-  claim result.size >= 1 and result[0] == titles
-  claim result[1..] == heights(survey).flat_map(height => block_rows(survey, height))
-
-  var rows: List<List<Text>> = [titles]
-  rows.append(heights(survey).flat_map(height => block_rows(survey, height)))
-  rows
+  if not survey.sections.any(is_surveyed) { return layout.unknown_cover }
+  layout.table_text(titles, heights(survey).flat_map(height => block_rows(survey, height)))
 }
 
 fn heights(survey: Survey) -> List<Height> {
@@ -87,7 +76,7 @@ fn heights(survey: Survey) -> List<Height> {
 }
 
 // A row for each species at a height, and then those for the total and for any plant.
-fn block_rows(survey: Survey, height: Height) -> List<List<Text>> {
+fn block_rows(survey: Survey, height: Height) -> List<Row> {
   spec title = if height is :layer(key) { survey.layers[key][..] } else { "(any layer)" }
   claim site.block(survey.sections, height) is some(found)
     and result.size == found.species.size + 2
@@ -109,17 +98,17 @@ fn block_rows(survey: Survey, height: Height) -> List<List<Text>> {
   rows
 }
 
-fn cells(layer: Str, species: Str, figures: Figures) -> List<Text> {
+fn cells(layer: Str, species: Str, figures: Figures) -> Row {
   claim shows(result, layer, species, figures)
 
   [
     layer,
     species,
     figures.found.with_commas(),
-    "{figures.mean}%",
-    if figures.standard_error is some(error) { "{error}%" } else { "-" },
-    "{figures.lowest}%",
-    "{figures.highest}%",
+    percent_text(figures.mean),
+    if figures.standard_error is some(error) { percent_text(error) } else { "-" },
+    percent_text(figures.lowest),
+    percent_text(figures.highest),
   ]
 }
 
@@ -132,8 +121,4 @@ spec fn shows(row: [Text], layer: Str, species: Str, figures: Figures) -> Bool {
     and (if figures.standard_error is some(error) { spells(row[4], error) } else { row[4] == "-" })
     and spells(row[5], figures.lowest)
     and spells(row[6], figures.highest)
-}
-
-spec fn spells(cell: Str, percent: cover.Percent) -> Bool {
-  cell == fixed_point_text(percent.units, 1) + "%"
 }
