@@ -4,7 +4,7 @@ import ./transect { Plant, Point, PointCount, Status, Transect, complete_size, i
 pub fn count_points(transect: Transect, status: Status) -> Int {
   claim result == points_that_are(transect, status)
 
-  transect.points.values().count(point => point.status == status)
+  transect.points.count((_, point) => point.status == status)
 }
 
 pub spec fn points_that_are(transect: Transect, status: Status) -> Int {
