@@ -55,7 +55,7 @@ spec fn is_at(plant: Plant, height: Height) -> Bool {
   }
 }
 
-spec fn touches(point: Point, height: Height, species: Str) -> Bool {
+pub spec fn touches(point: Point, height: Height, species: Str) -> Bool {
   any plant, _ in point.plants { is_at(plant, height) and plant.species == species }
 }
 
@@ -108,6 +108,15 @@ fn add_hits(edit hits: Map<Text, Int>, point: Point, height: Height) -> Bool {
 
   var is_touched = false, seen = Set<Text>()
   for plant, _ in point.plants {
+    invariant every species: Text {
+      is_counted = any done, _ in point.plants {
+        not _rest.has(done) and is_at(done, height) and done.species == species
+      }
+
+      (hits.get(species) else 0) == ((old hits).get(species) else 0) + Int(is_counted)
+        and if height == :any_layer { seen.has(species) == is_counted }
+    }
+
     if height is :layer(layer) and plant.layer != layer { continue }
     is_touched = true
 

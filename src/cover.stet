@@ -76,6 +76,14 @@ pub fn of_layer(transect: Transect, layer: Str) -> LayerCover? {
   }
 
   counted = try counting.count_hits(transect, :layer(layer))
+  prove every species: Text {
+    (counted.species.get(species) else 0) == points_with(transect, layer, species)
+  } by {
+    prove every point in transect.points.values() {
+      counting.touches(point, :layer(layer), species) == point.plants.has(Plant { layer, species })
+    }
+  }
+
   var rows = counted.species.map((species, hits) => SpeciesCover {
     species: index_entry(species),
     hits,
@@ -83,9 +91,6 @@ pub fn of_layer(transect: Transect, layer: Str) -> LayerCover? {
   })
 
   rows.sort_with((a, b) => goes_before(a.hits - b.hits, a.species, b.species))
-  LayerCover {
-    species: rows,
-    total_hits: counted.total,
-    total: rounded_percent(counted.total, counted.surveyed),
-  }
+  total_hits = rows.sum(row => row.hits)
+  LayerCover { species: rows, total_hits, total: rounded_percent(total_hits, counted.surveyed) }
 }

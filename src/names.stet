@@ -43,6 +43,8 @@ pub data IndexEntry { words: Text, key: Text }
 pub IndexEntry is Ordered
 
 pub fn index_entry(key: Str) -> IndexEntry {
+  claim result.key == key
+
   var words = ""
   for piece in key.split(' ') {
     if unicode.trim_where(piece, unicode.is_punctuation_or_symbol).is_empty() { continue }

@@ -27,6 +27,12 @@ fn heading(sections: [Section]) -> Text {
   surveyed = sections.sum(section => counting.count_surveyed(section.transect))
   empty = sections.sum(section => counting.count_points(section.transect, :empty))
   skipped = sections.sum(section => counting.count_points(section.transect, :skipped))
+
+  prove sections.count(is_surveyed)
+    == sections.count(section => counting.points_surveyed(section.transect) > 0)
+  prove surveyed == sections.sum(section => counting.points_surveyed(section.transect))
+  prove empty == sections.sum(section => counting.points_that_are(section.transect, :empty))
+  prove skipped == sections.sum(section => counting.points_that_are(section.transect, :skipped))
   "Site: {transects}, {layout.describe_points(surveyed, empty, skipped)}"
 }
 
@@ -47,6 +53,10 @@ fn left_out_lines(sections: [Section]) -> List<Text> {
   claim result.size == skipped.size
   claim every at, line in result {
     line == "Transect " + skipped[at].name + " is left out, since no point was surveyed.\n"
+  }
+
+  prove every section in sections {
+    is_surveyed(section) == (counting.points_surveyed(section.transect) > 0)
   }
 
   names = sections.filter_map(section => if is_surveyed(section) { none } else { section.name })
