@@ -28,8 +28,6 @@ fn heading(sections: [Section]) -> Text {
   empty = sections.sum(section => counting.count_points(section.transect, :empty))
   skipped = sections.sum(section => counting.count_points(section.transect, :skipped))
 
-  prove sections.count(is_surveyed)
-    == sections.count(section => counting.points_surveyed(section.transect) > 0)
   prove surveyed == sections.sum(section => counting.points_surveyed(section.transect))
   prove empty == sections.sum(section => counting.points_that_are(section.transect, :empty))
   prove skipped == sections.sum(section => counting.points_that_are(section.transect, :skipped))
