@@ -67,5 +67,5 @@ None.
   `ş` and `ţ` do. Names that differ only in signs compare in that way too, with their signs left in.
 - **Rounding.** Each figure is worked from the exact covers and rounded once, to one decimal place, with
   a tie going up. So three species at 33.3% each total 100.0%, and a cover below 0.05% shows as 0.0%.
-- **Nothing to show.** A transect whose points were all skipped has unknown cover, and not 0%. A declared
-  layer that was never used still counts toward the two that give the summary an `(any layer)` block.
+- **Unknown cover.** A transect whose points were all skipped is reported as having unknown cover, and
+  not as 0%.

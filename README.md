@@ -1,17 +1,17 @@
 # tally
 
-Reads a botanist's tally of point-intercept transects, and prints each species' cover in each layer.
-Plants overlap, so a layer's total may be over 100%.
+This command reads a botanist's notes from a plant survey, and works out how much of the site each
+species covers.
 
-    stet build
-    tmp/main examples/heath.tally
-    tmp/main --site examples/site.tally
+A **transect** is a straight line that you walk across the site. You stop at each of its numbered
+**points**, and note which species touch that point in each **layer**, which is a band of height such
+as ground, shrub or canopy. Those notes, typed as plain text, are a **tally**. A species' **cover** in a
+layer is the percentage of the surveyed points where it was noted. Plants overlap, so a layer's total
+may be over 100%.
 
-With no file, or `-`, it reads standard input. It exits with 1 if the tally has mistakes, 2 if the
-arguments are wrong or the input can't be read, and 3 if the report can't be written (or 141 if
-its reader went away, as `head` does).
+## Your first report
+The file examples/heath.tally is a tally of one transect:
 
-## The tally
     # Heath survey, 14 June
     layers: ground, shrub, canopy
 
@@ -26,16 +26,50 @@ its reader went away, as `head` does).
     5 ground: Festuca ovina, Thymus praecox
     6 ground: Festuca ovina
 
+From this folder, build the command and run it on that file:
+
+    stet build
+    tmp/main examples/heath.tally
+
+It prints this report:
+
+    Transect North ridge: 5 points surveyed (including 1 empty), 1 skipped
+    Layer   Species           Hits   Cover
+    ground  Festuca ovina        4   80.0%
+    ground  Thymus praecox       2   40.0%
+    ground  Calluna vulgaris     1   20.0%
+    ground  (total)              7  140.0%
+    shrub   Calluna vulgaris     2   40.0%
+    shrub   (total)              2   40.0%
+    canopy  (total)              0    0.0%
+
+Hits are the points that a species touched. Point 3 was empty and still counts, while point 4 was
+skipped and doesn't, so Festuca ovina's four hits are 80% of five points. The commonest species comes
+first. Tied species go word by word, as in a flora's index, so `Meadow-grass` stands between
+`Meadow foxtail` and `Meadow vetchling`.
+
+A tally with mistakes gets a message for each, and no report. Add `1 ground: thymus praecox` to the end
+of the example, and it says:
+
+    tally: line 14: duplicate: "thymus praecox" in layer "ground" at point 1 was already noted on line 5
+
+With no file, or with `-`, the command reads standard input. It exits with 1 if the tally has mistakes,
+2 if the arguments are wrong or the input can't be read, and 3 if the report can't be written (or 141
+if its reader went away, as `head` does).
+
+## Writing a tally
+Each line of a tally is blank, or is one of these:
+
 | Line | Meaning |
 |-|-|
 | `layers: A, B` | Declares the layers, once, before any transect. |
-| `species: A, B` | Lists the species, on any number of lines between the layers and the first transect. Optional. |
+| `species: A, B` | Lists the species, on any number of lines between the layers and the first transect. The list is optional. |
 | `species CODE, CODE: NAME` | Lists one species and gives it one code or more, wherever a `species:` line may stand. |
 | `transect NAME: N points` | Starts a transect, whose points are numbered from 1 to N. |
 | `POINT LAYER: SPECIES, SPECIES` | These touched the point in that layer. Leave out a layer where nothing did. |
 | `POINT empty` | Nothing grew in any layer. The point counts as surveyed. |
 | `POINT skipped` | Nobody looked. The point doesn't count. |
-| `# text` | A comment, on a line of its own. |
+| `# text` | This is a comment, which needs a line of its own. |
 
 Every point has to be recorded, in any order. Put a plain `,` between names. A remark goes in a
 comment: `4 ground: skipped (flooded)` is refused, as is any species or layer whose first word is
@@ -44,18 +78,6 @@ comment: `4 ground: skipped (flooded)` is refused, as is any species or layer wh
 Case and extra spaces don't matter. Nor does how a quote was typed, or a character's width. So
 `Cat´s-ear` is `Cat's-ear`, `Ｐｏａ` is `Poa`, `Păiuş` is `Păiuș` and `Carex①` is `Carex ①`. NOTES.md says
 just when two spellings are one name.
-
-### Limits
-- Look-alikes that NOTES.md doesn't name, such as a Latin and a Cyrillic `P`, are different names. A
-  species list catches them.
-- `i` and `ı` are one letter, so `sira` and `sıra` are one name.
-- A point is skipped as a whole, and never in just one layer.
-- A tally has no end line, so a file that's cut short can go unnoticed. It's refused only if what's
-  left has a mistake, such as an unrecorded point. Whole transects can be lost without warning, and so
-  can any entries at points that are already recorded, even a whole layer's.
-- When files are joined, each must end with a line ending, or a last comment can swallow the next
-  heading.
-- A file mustn't be changed while it's being read.
 
 ## List your species
 **Without a list, any name is a species.** A typo such as `Festuca ovna`, another spelling such as
@@ -101,29 +123,14 @@ may be on the list twice, as a code or as a name. Add `species CAVU: Carex vulpi
 
     tally: line 5: "CAVU" was already listed on line 3
 
-## The report
-    Transect North ridge: 5 points surveyed (including 1 empty), 1 skipped
-    Layer   Species           Hits   Cover
-    ground  Festuca ovina        4   80.0%
-    ground  Thymus praecox       2   40.0%
-    ground  Calluna vulgaris     1   20.0%
-    ground  (total)              7  140.0%
-    shrub   Calluna vulgaris     2   40.0%
-    shrub   (total)              2   40.0%
-    canopy  (total)              0    0.0%
-
-Hits are the points that a species touched, and cover is their share of the surveyed points. Tied
-species go word by word, as in a flora's index, so `Meadow-grass` stands between `Meadow foxtail` and
-`Meadow vetchling`.
-
-A tally with mistakes gets a message for each, and no report. Add `1 ground: thymus praecox` to the
-example, and it says:
-
-    tally: line 14: duplicate: "thymus praecox" in layer "ground" at point 1 was already noted on line 5
-
 ## The site summary
-`--site` prints one summary in place of the transects' reports. It reads the same tallies, with the
-same messages and exit codes. This is the summary of examples/site.tally:
+A site is all the transects in a tally. `--site` prints one summary of them in place of their reports.
+It reads the same tallies, with the same messages and exit codes. Try it on this tally, which has two
+surveyed transects and one that was wholly skipped:
+
+    tmp/main --site examples/site.tally
+
+It prints this summary:
 
     Site: 2 transects, 6 points surveyed (including 1 empty), 2 skipped
     Transect Bog is left out, since no point was surveyed.
@@ -153,77 +160,59 @@ noted. A short transect weighs as much as a long one, and a wholly skipped one i
 | Lowest, Highest | The least and the greatest of them. |
 
 `(total)` comes from each transect's total, and `(any plant)` from its share of surveyed points where
-at least one species was noted. With two or more layers, the `(any layer)` block ignores height, so a
-species counts once at a point, however many layers it touched. No species or layer can have one of
-these three labels as its name.
+at least one species was noted. If two or more layers are declared, the `(any layer)` block ignores
+height, so a species counts once at a point, however many layers it touched. No species or layer can
+have one of these three labels as its name.
+
+## Limits
+- Look-alikes that NOTES.md doesn't name, such as a Latin and a Cyrillic `P`, are different names. A
+  species list catches them.
+- `i` and `ı` are one letter, so `sira` and `sıra` are one name.
+- `İ` may not match `I`, or itself typed another way, when it carries an accent below it or a kana
+  voicing mark.
+- A point is skipped as a whole, and never in just one layer.
+- A tally has no end line, so a file that's cut short can go unnoticed. It's refused only if what's
+  left has a mistake, such as an unrecorded point. Whole transects can be lost without warning, and so
+  can any entries at points that are already recorded, even a whole layer's.
+- When files are joined, each must end with a line ending, or a last comment can swallow the next
+  heading.
+- A file mustn't be changed while it's being read.
 
 ## What's proved and what's tested
-The proofs don't cover working out what a line of text says: its kind, its numbers and its names. Nor
-do they cover which spellings are one name, or how names are sorted. All that follows relies on those
-jobs, which are only tested. REVIEWS.md lists the bugs that have been found in them.
+A rule that's **proved** has been checked by the compiler for every possible tally. One that's only
+**tested** has been tried on many tallies, and could still fail on another. The proofs start once each
+line has been read and its names have been matched. Those two jobs are only tested, and everything
+below relies on them.
 
-**Proved, of the tally:**
-- In an accepted tally, each transect has every entry under its heading, and no other.
-- No accepted tally notes a species twice in one layer at one point, on one line or on two, by code
-  or in full. Each of its points is recorded, as just one of vegetated, empty and skipped.
-- If an accepted tally has a list of species, every entry is on it, as a name or a code. The report
-  names no other species, and spells each as the list does.
-- In an accepted tally, no code stands for two species, or is a listed name too. An entry that's a code
-  counts as the species on that code's line, and any other counts as itself. No code gets a row.
-- A line that can't be understood, or is out of place, is a mistake. Up to the first such line:
-  - A duplicate is a mistake that gives both lines. So is marking a point as empty or skipped when it's
-    already recorded, or noting a plant at an empty or skipped one.
-  - An entry that's off the list is a mistake that gives its line. So is an undeclared layer, a point
-    out of range, or a name or a code that's listed twice.
-  - A line with a wrong layer or point may get just that one mistake.
-- A line that breaks no rule gets no mistake, so a species may recur in another layer, point or
-  transect. A tally with no mistakes, at least one transect and no point left out is accepted.
-- A mistake is never dropped. Once the input has been read, each one's message is sent to standard
-  error, no report is printed, and the exit code is 1.
+### Proved
+- **Your notes are counted as you wrote them.** Each entry goes to its own transect, and none is lost
+  or made up. Every point is recorded, as just one of vegetated, empty and skipped.
+- **A duplicate is never counted.** A tally is refused if it notes a species twice in one layer at one
+  point, by code or in full, and the message gives both lines.
+- **Your list is kept to.** With a list, every entry is on it, and each species is spelled as you listed
+  it. A code counts as its own species, and never stands for two.
+- **A tally with a mistake gives no figures,** and nor does one whose reading fails with an error. A
+  tally that breaks no rule is accepted. Each mistake that's found is reported, though those after a
+  line that's unreadable or out of place may wait for the next run.
+- **The report's figures are right,** to the nearest tenth of a percent. Empty points count as surveyed
+  and skipped ones don't. No species covers over 100%, and a total is never capped.
+- **So are the summary's figures.** Every surveyed transect weighs the same, a wholly skipped one adds
+  nothing to any row, and no point counts twice for a species or for `(any plant)`.
+- **The figures are shown in the right place.** Each species that was noted in a layer has one row
+  there, with the commonest first, and the headings count the points truly. Once a tally is accepted,
+  the exit code is 0 only if the whole report or summary was written.
 
-**Proved, of the figures and the report:**
-- A species' cover is its share of the points that weren't skipped, to the nearest tenth of a
-  percent, and never over 100%. Each species that was noted in a layer has exactly one row, and the
-  commonest comes first.
-- A layer's total is the sum of the exact covers, rounded once and never capped.
-- The table shows those figures, beside the right layer and species.
-- A heading gives the true numbers of surveyed, empty and skipped points. Empty points are among
-  those surveyed, and the surveyed and skipped add up to the transect's length.
-- Standard output gets the accepted tally's report, or with `--site` its summary, and nothing else,
-  apart from `--help`. The exit code is 0 only if all of it was written.
-- If reading the input fails with an error, no figures are printed. A file or a pipe that just ends
-  early gives no such error.
+### Only tested
+- Tests check that the right input is opened and split into lines, and that each line is understood,
+  which includes refusing remarks such as `skipped (flooded)` and labels such as `(total)`.
+- They check which spellings are one name, and the order of names in a tie.
+- They check that adding a list changes no figure, and that codes give the same report as full names.
+- They check the layout of the tables, and the wording and order of the messages.
+- In a tally that's refused anyway, they check whether a line counts as repeating one with a mistake.
 
-**Proved, of the site summary:**
-- Each row is worked from one cover for each surveyed transect, all of the same weight, even where the
-  species is absent or every point is empty. A wholly skipped transect adds nothing to any row.
-- Found counts those covers that are above zero. Mean, SE, Lowest and Highest are the exact values to
-  the nearest tenth of a percent, with a tie going up, for any number and lengths of transects.
-- There's a block of rows for each declared layer, and then `(any layer)` if there are two or more.
-  Each species that was noted there has exactly one row in it, and the highest exact mean comes first.
-- A point counts once for a species and once for `(any plant)`, so their Mean, Lowest and Highest are
-  never over 100%. A transect's total is the sum of its species' covers in the block, and isn't capped.
-- The table shows those figures, beside the right layer and species. The heading gives the true
-  numbers of transects and points, and just the wholly skipped transects are named as left out.
+The tests compare the command with a separately written model on random tallies, and sweep Unicode's
+quotes, widths and numbers. They also run a transect of 200,000 points, and a site of 20,600 transects.
 
-**Only tested:**
-- Opening the right input, splitting it into lines, and passing on every line.
-- Reading the notation, refusing remarks such as `skipped (flooded)` and labels such as `(any plant)`,
-  and refusing two species on a line with a code.
-- Telling when two spellings are one name, and putting tied species in the order of their names.
-- That adding a list of an accepted tally's species changes no figure, and that typing codes gives the
-  very same report as typing the full names.
-- The layout: the columns' titles, lining them up, and joining the rows and tables into a report.
-- The wording and order of the messages, the names that they quote, and which one a misplaced line or
-  a repeated name gets.
-- In a tally that's refused anyway, whether a later line counts as repeating one that had a mistake.
-
-The tests compare the command's report, summary, messages and exit code with an independent model.
-They draw tallies with several transects, varied spellings, lists, codes, comments and slips anywhere,
-and try every three lines from a small set. Others sweep Unicode's quotes, widths and numbers, and draw
-tied species that are typed in many ways. Scripts run a tally of 200,000 points, with and without a
-list and codes, and sum up a site of 20,600 transects.
-
-**Checked at run time:** overflow of the counts, and a few lookups and assumptions in the program.
-If one failed, it would stop without a report. That isn't proved impossible, though damaged input is
-tested, and the proofs cover the runs that finish.
+The program checks a few of its own assumptions as it runs, such as that no count overflows. If one
+failed, it would stop without a report. That isn't proved impossible, so the proofs cover the runs that
+finish.
