@@ -4,9 +4,10 @@
 None.
 
 ## Rules that must always hold
-1. A species' cover is the percentage of the transect's surveyed points where it was noted, and a total
-   is the sum of the species' covers. In the report and the summary alike, no point counts twice for a
-   species or for `(any plant)`, so those never exceed 100%, and a total is never capped or rescaled.
+1. A species' cover in a layer is the percentage of the transect's surveyed points where it was noted
+   in that layer, and a total is the sum of the species' covers. In the report and the summary alike, no
+   point counts twice for a species or for `(any plant)`, so those never exceed 100%, and a total is
+   never capped or rescaled.
 2. Empty points count as surveyed, and skipped points don't.
 3. A second entry for a species in the same layer at the same point is refused, and both lines are
    named, whether each was typed as a code or in full. The same species in another layer, or at
@@ -33,6 +34,7 @@ None.
   | What | The same | Not the same |
   |-|-|-|
   | Any fullwidth or halfwidth form is its usual character. | `ｶﾞﾏ` and `ガマ` | |
+  | `i`, `ı`, `I` and `İ` are one letter, apart from README.md's limit on `İ`. | `ısırgan` and `ISIRGAN` | |
   | `ș` is `ş`, and `ț` is `ţ`. | `Ghințură` and `Ghinţură` | |
   | The single quote is any of ' ‘ ’ ‚ ‛ ‹ › ´ ′ ＇, the backtick, U+02B9, U+02BB and U+02BC. The double quote is any of " “ ” „ ‟ « » ″ ＂. | `'Alba'` and `‚Alba‘` | `6'` and `6"` |
   | A space counts only between two words or two numbers. | `Salix ×rubens` and `Salix × rubens`; `sp2` and `sp 2` | `blue bell` and `bluebell`; `Plot 1 12` and `Plot 11 2` |
